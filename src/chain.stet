@@ -1,0 +1,131 @@
+// The promises that a curio gathers, and how a price is paid out through them.
+import ./cast { Dealer }
+
+pub type Coins = Size
+pub type Percent = Int where 0 <= it <= 100
+
+// Cash now, and a share of whatever profit the bidder goes on to make on the curio.
+pub data Bid { bidder: Dealer, cash: Coins, share: Percent }
+
+// One spell of ownership. A dealer who buys a curio back has two stakes, with separate accounts.
+pub type Stake {
+  pub readonly dealer: Dealer,
+  pub readonly cost: Coins,
+  pub readonly share: Percent,  // This is promised to the owner before.
+  pub readonly received: Coins = 0,
+  pub readonly passed_on: Coins = 0,
+}
+  // Over any number of payments, nobody gives up more than the promised part of a real profit.
+  claim @passed_on * 100 <= @share * max(@received - @cost, 0)
+
+// What happened to the part of a price that reached one stake.
+pub data Payment {
+  dealer: Dealer,
+  received: Coins,
+  profit: Coins,
+  share: Percent,
+  cut: Coins,
+  kept: Coins,
+}
+
+// The rule for one payment: costs are made up first, and the cut of the rest is rounded down.
+pub spec fn follows_promise(payment: Payment, stake: Stake) -> Bool {
+  payment.dealer == stake.dealer
+    and payment.share == stake.share
+    and payment.profit
+      == max(stake.received + payment.received - stake.cost, 0)
+        - max(stake.received - stake.cost, 0)
+    and payment.cut * 100 <= payment.profit * stake.share < (payment.cut + 1) * 100
+    and payment.kept + payment.cut == payment.received
+}
+
+// A payment goes into a stake's accounts, and leaves its terms alone.
+pub spec fn is_booked(payment: Payment, before: Stake, after: Stake) -> Bool {
+  after.dealer == before.dealer
+    and after.cost == before.cost
+    and after.share == before.share
+    and after.received == before.received + payment.received
+    and after.passed_on == before.passed_on + payment.cut
+}
+
+// Returns how much of its cost the stake has yet to make back.
+pub fn Stake.shortfall(self) -> Coins { max(@cost - @received, 0) }
+
+fn Stake.receive(edit self, amount: Coins) -> Payment {
+  claim result.received == amount and follows_promise(result, old self)
+  claim is_booked(result, old self, self)
+
+  profit = max(amount - @shortfall(), 0)
+  cut = profit * @share / 100
+  @received += amount
+  @passed_on += cut
+  Payment { dealer: @dealer, received: amount, profit, share: @share, cut, kept: amount - cut }
+}
+
+// Everyone who has owned a curio, oldest first.
+pub type Chain { pub readonly stakes: List<Stake> }
+  // The first owner has promised nothing, so no coin falls off the end.
+  claim @stakes.size > 0 and @stakes[0].share == 0
+
+pub fn Chain.new(first_owner: Dealer) -> Chain {
+  Chain { stakes: [Stake { dealer: first_owner, cost: 0, share: 0 }] }
+}
+
+pub fn Chain.owner(self) -> Dealer { @stakes[@stakes.size - 1].dealer }
+
+pub fn Chain.resales(self) -> Size { @stakes.size - 1 }
+
+// Pays a price to the owner, and each cut to the owner before. Returns a payment for each stake,
+// in the order of the stakes.
+pub fn Chain.pay(edit self, price: Coins) -> List<Payment> {
+  claim result.sum(payment => payment.kept) == price
+  claim result.size == @stakes.size == (old @stakes).size
+  claim result[result.size - 1].received == price
+  claim every at in 1..result.size { result[at - 1].received == result[at].cut }
+  claim every at, payment in result { follows_promise(payment, (old @stakes)[at]) }
+  claim every at, payment in result { is_booked(payment, (old @stakes)[at], @stakes[at]) }
+
+  // No share is owed on a loss.
+  claim every at, stake in @stakes {
+    if stake.received <= stake.cost { result[at].cut == 0 }
+  }
+
+  var payments = List<Payment>(), amount = price
+  for at in reverse 0..@stakes.size {
+    invariant @stakes.size == (old @stakes).size and payments.size == @stakes.size - at
+    invariant payments.sum(payment => payment.kept) + amount == price
+    invariant amount == if payments.is_empty() { price } else { payments[0].cut }
+    invariant if payments.last() is some(newest) { newest.received == price }
+    invariant every i in 1..payments.size { payments[i - 1].received == payments[i].cut }
+    invariant every i in 0..at { @stakes[i] == (old @stakes)[i] }
+    invariant every i in at..@stakes.size {
+      follows_promise(payments[i - at], (old @stakes)[i])
+        and is_booked(payments[i - at], (old @stakes)[i], @stakes[i])
+    }
+
+    payment = @stakes[at].receive(amount)
+    amount = payment.cut
+    payments.insert(0, payment)
+  }
+
+  payments
+}
+
+// Pays out the bid's cash, and then makes the bidder the owner, bound by the bid's promise.
+pub fn Chain.sell(edit self, bid: Bid) -> List<Payment> {
+  claim result.sum(payment => payment.kept) == bid.cash
+  claim @stakes.size == (old @stakes).size + 1
+  claim @stakes.last() is some(stake)
+    and stake.dealer == bid.bidder
+    and stake.cost == bid.cash
+    and stake.share == bid.share
+    and stake.received == 0
+
+  payments = @pay(bid.cash)
+  @stakes.push(Stake { dealer: bid.bidder, cost: bid.cash, share: bid.share })
+  payments
+}
+
+pub fn kept_by(payments: [Payment], dealer: Dealer) -> Int {
+  payments.sum(payment => if payment.dealer == dealer { payment.kept } else { 0 })
+}
