@@ -1,0 +1,96 @@
+// The purses, the curios and the ledger. Coins only move here.
+import arrays
+import ./cast { Curio, Dealer }
+import ./chain { Bid, Chain, Coins, Payment, kept_by }
+
+pub const starting_purse = 120
+
+pub type Hour = Int where 8 <= it <= 12
+pub const opening: Hour = 8
+pub const noon: Hour = 12
+
+pub type Buyer = dealer(Bid) | collector(Coins)
+
+pub data Sale { hour: Hour, curio: Curio, buyer: Buyer, payments: List<Payment> }
+
+pub fn Sale.price(self) -> Coins {
+  match @buyer {
+    :dealer(bid) => bid.cash
+    :collector(price) => price
+  }
+}
+
+pub fn Sale.paid_by(self, dealer: Dealer) -> Coins {
+  if @buyer is :dealer(bid) and bid.bidder == dealer { bid.cash } else { 0 }
+}
+
+pub fn Sale.paid_by_collector(self) -> Coins {
+  if @buyer is :collector(price) { price } else { 0 }
+}
+
+spec fn takings(payments: [Payment], dealer: Dealer) -> Int {
+  payments.sum(payment => if payment.dealer == dealer { payment.kept } else { 0 })
+}
+
+pub type Market { purses: [Coins; 4], chains: [Chain; 4], pub readonly sales: List<Sale> = [] }
+  // The payments from each sale add up to its price.
+  claim every sale in @sales { sale.payments.sum(payment => payment.kept) == sale.price() }
+  // The ledger explains every coin in every purse.
+  claim every dealer: Dealer {
+    @purses[Int(dealer)]
+      == starting_purse + @sales.sum(sale => takings(sale.payments, dealer) - sale.paid_by(dealer))
+  }
+  // Only collectors bring coins to the market, and none ever leaves.
+  claim @purses.sum() == 4 * starting_purse + @sales.sum(sale => sale.paid_by_collector())
+
+// `owners` has the first owner of each curio.
+pub fn Market.new(owners: [Dealer; 4]) -> Market {
+  Market { purses: [starting_purse; 4], chains: arrays.map(owners, owner => Chain(owner)) }
+}
+
+pub fn Market.purse(self, dealer: Dealer) -> Coins { @purses[Int(dealer)] }
+
+pub fn Market.chain(self, curio: Curio) -> read Chain { @chains[Int(curio)] }
+
+pub fn Market.is_collected(self, curio: Curio) -> Bool {
+  @sales.any(sale => sale.curio == curio and sale.buyer is :collector(_))
+}
+
+// A bidder needs all of the cash in hand, even if an older stake would bring some of it back.
+pub fn Market.can_bid(self, curio: Curio, bid: Bid) -> Bool {
+  bid.cash <= @purse(bid.bidder) and bid.bidder != @chain(curio).owner()
+}
+
+pub fn Market.sell(edit self, hour: Hour, curio: Curio, bid: Bid) -> Sale {
+  require @can_bid(curio, bid) and not @is_collected(curio)
+  claim @sales == old @sales + [result] and result.buyer == :dealer(bid)
+  claim @chain(curio).owner() == bid.bidder
+
+  payments = @chains[Int(curio)].sell(bid)
+  @purses[Int(bid.bidder)] -= bid.cash
+  credit(edit @purses, payments)
+  sale = Sale { hour, curio, buyer: :dealer(bid), payments }
+  @sales.push(sale)
+  sale
+}
+
+pub fn Market.sell_to_collector(edit self, curio: Curio, price: Coins) -> Sale {
+  require not @is_collected(curio)
+  claim @sales == old @sales + [result] and result.buyer == :collector(price)
+
+  payments = @chains[Int(curio)].pay(price)
+  credit(edit @purses, payments)
+  sale = Sale { hour: noon, curio, buyer: :collector(price), payments }
+  @sales.push(sale)
+  sale
+}
+
+fn credit(edit purses: [Coins; 4], payments: [Payment]) {
+  claim every dealer: Dealer {
+    purses[Int(dealer)] == (old purses)[Int(dealer)] + takings(payments, dealer)
+  }
+
+  claim purses.sum() == (old purses).sum() + payments.sum(payment => payment.kept)
+
+  for payment in payments { purses[Int(payment.dealer)] += payment.kept }
+}
