@@ -1,0 +1,66 @@
+// What the collectors will pay at noon, and what each dealer can tell about it beforehand.
+import random { Rng }
+import ./cast { Dealer }
+import ./chain { Coins, Percent }
+import ./market { Hour, noon, opening }
+
+// A collector pays this much more for each resale, so a curio is always worth passing on.
+pub const fame_bonus = 20
+
+const widest = Span { low: 60, high: 220 }
+const narrowing_per_hour = 40
+
+pub data Span { low: Coins, high: Coins }
+
+// What everyone hears in one hour, and how far up that span each dealer's hunch lies.
+type Rumour { span: Span, hunches: List<Percent> }
+
+// The price is private, so that other modules have to say who is asking, and when.
+pub type Collector { price: Coins, pub readonly friend: Dealer, rumours: List<Rumour> }
+
+pub fn Collector.new(friend: Dealer, edit rng: Rng) -> Collector {
+  price = tens_between(widest.low, widest.high, edit rng)
+  var span = widest, rumours = List<Rumour>()
+  for hour in opening..=noon {
+    if hour > opening { span = narrowed(span, price, edit rng) }
+    rumours.push(Rumour { span, hunches: Dealer.all.map(_ => rng.between(25, 75)) })
+  }
+
+  Collector { price, friend, rumours }
+}
+
+fn tens_between(low: Int, high: Int, edit rng: Rng) -> Coins {
+  10 * rng.between(low / 10, high / 10)
+}
+
+// Returns a narrower span inside this one, which still holds the price.
+fn narrowed(span: Span, price: Coins, edit rng: Rng) -> Span {
+  width = span.high - span.low - narrowing_per_hour
+  low = tens_between(max(span.low, price - width), min(price, span.high - width), edit rng)
+  Span { low, high: low + width }
+}
+
+// Returns what the whole market knows of the price. By noon, that's the price itself.
+pub fn Collector.rumour(self, hour: Hour) -> Span { @rumours[hour - opening].span }
+
+pub fn Collector.known_to(self, dealer: Dealer, hour: Hour) -> Span {
+  if dealer == @friend { Span { low: @price, high: @price } } else { @rumour(hour) }
+}
+
+// Returns the price that the dealer counts on, before fame.
+pub fn Collector.expected_by(self, dealer: Dealer, hour: Hour) -> Coins {
+  claim if dealer == @friend { result == @price }
+
+  span = @known_to(dealer, hour)
+  span.low + (span.high - span.low) * @rumours[hour - opening].hunches[Int(dealer)] / 100
+}
+
+pub proof fn strangers_go_by_rumour(a: Collector, b: Collector, dealer: Dealer, hour: Hour) {
+  require a.rumours == b.rumours and dealer != a.friend and dealer != b.friend
+
+  claim a.expected_by(dealer, hour) == b.expected_by(dealer, hour)
+}
+
+pub fn with_fame(price: Coins, resales: Size) -> Coins { price + fame_bonus * resales }
+
+pub fn Collector.pays_at_noon(self, resales: Size) -> Coins { with_fame(@price, resales) }

@@ -1,0 +1,15 @@
+test "rumours are true, and close in on the price" (seed: u32) {
+  var rng = random.new(seed)
+  collector = Collector(:osip, edit rng)
+  var before = Span { low: 60, high: 220 }
+  for at, width in [160, 120, 80, 40, 0] {
+    span = collector.rumour(8 + at)
+    expect before.low <= span.low <= collector.price <= span.high <= before.high
+    expect span.high - span.low == width
+    expect span.low <= collector.expected_by(:fen, 8 + at) <= span.high
+    expect collector.expected_by(:osip, 8 + at) == collector.price
+    before = span
+  }
+
+  expect collector.pays_at_noon(3) == collector.price + 60
+}
