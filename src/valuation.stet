@@ -63,7 +63,7 @@ pub fn appraise(chain: Chain, expected: Coins, bids: [Bid]) -> Appraisal {
     expected,
     resales: chain.resales(),
     keeping: value_unsold(chain, seller, expected),
-    valuations: bids.map(bid => value_bid(chain, seller, expected, bid)),
+    valuations: bids.map(bid => value_bid(copy chain, seller, expected, bid)),
   }
 }
 

@@ -1,0 +1,38 @@
+// How a computer dealer bids.
+import ./cast { Dealer }
+import ./chain { Bid, Chain, Coins, Percent }
+import ./valuation { bidder_gain }
+
+// A dealer always keeps some of the profit, and so never stops caring what a curio fetches.
+const top_share = 90
+
+// The share that a dealer likes to promise, and how much of its purse it stakes on one curio.
+data Habit { share: Percent, stake: Percent }
+
+table habit(dealer: Dealer) -> Habit {
+  :marta        => Habit { share: 10, stake: 90 }
+  :osip or :you => Habit { share: 30, stake: 70 }
+  :fen          => Habit { share: 50, stake: 50 }
+}
+
+// All that a dealer brings to an auction. `expected` is the collector's price, before fame.
+pub data Bidder { dealer: Dealer, purse: Coins, expected: Coins }
+
+// Returns the most generous bid in the dealer's style that should still gain it `margin` coins.
+// It adds cash to its usual share, and promises more only when the cash runs out.
+pub fn Bidder.offer(self, chain: Chain, margin: Coins) -> Bid? {
+  claim if result is some(bid) { bid.bidder == @dealer and bid.cash <= @purse }
+
+  usual = habit(@dealer)
+  budget = @purse * usual.stake / 100
+  var ladder = List<Bid>()
+  for cash in 0..budget {
+    ladder.push(Bid { bidder: @dealer, cash, share: usual.share })
+  }
+
+  for share in usual.share..=top_share by 5 {
+    ladder.push(Bid { bidder: @dealer, cash: budget, share })
+  }
+
+  ladder.last_where(bid => bidder_gain(chain, @expected, bid) >= margin)
+}
