@@ -1,0 +1,123 @@
+// The haggling over one curio, up to the point where coins change hands.
+import ./cast { Dealer }
+import ./chain { Bid, Chain, Coins }
+import ./tactics { Bidder }
+import ./valuation { Appraisal, appraise, bidder_gain }
+
+// The gain that a rival holds out for in its first bid, and each time that it gives ground.
+const margins: List<Coins> = [40, 30, 21, 13, 6]
+
+// A rival walks out if it's asked for terms on which it expects to lose more than this.
+const insulting_loss = 20
+
+// A computer dealer who may bid. `rounds` counts the margins that it has tried.
+type Rival { bidder: Bidder, rounds: Size = 0 }
+
+pub type Auction {
+  chain: Chain,
+  seller_expects: Coins,
+  rivals: List<Rival>,
+  pub readonly bids: List<Bid> = [],  // These are each dealer's latest, oldest first.
+}
+
+// Returns an auction in which the rivals have made their opening bids.
+pub fn Auction.new(chain: Chain, seller_expects: Coins, rivals: [Bidder]) -> Auction {
+  var auction = Auction { chain, seller_expects, rivals: rivals.map(bidder => Rival { bidder }) }
+  while auction.bids.is_empty() and auction.call_for_raises() {}
+  auction
+}
+
+pub fn Auction.seller(self) -> Dealer { @chain.owner() }
+
+pub fn Auction.appraisal(self) -> Appraisal { appraise(@chain, @seller_expects, @bids) }
+
+// Returns the dealer whose bid a computer seller would accept now.
+pub fn Auction.leader(self) -> Dealer? { @appraisal().choice()?.bid.bidder }
+
+pub fn Auction.bid_of(self, dealer: Dealer) -> Bid? {
+  @bids.first_where(bid => bid.bidder == dealer)
+}
+
+pub fn Auction.has_rival(self, dealer: Dealer) -> Bool {
+  @rivals.any(rival => rival.bidder.dealer == dealer)
+}
+
+// Replaces the bidder's earlier bid. A bid that's repeated keeps its place.
+pub fn Auction.place(edit self, bid: Bid) {
+  if @bids.has(bid) { return }
+  @bids.retain(other => other.bidder != bid.bidder)
+  @bids.push(bid)
+}
+
+// Returns false if the rival has no ground left to give.
+fn Auction.give_ground(edit self, seat: Size) -> Bool {
+  margin = margins.get(@rivals[seat].rounds) else return false
+  @rivals[seat].rounds += 1
+  if @rivals[seat].bidder.offer(@chain, margin) is some(bid) { @place(bid) }
+  true
+}
+
+// Has each rival who is behind give ground once. Returns false if none of them could.
+fn Auction.call_for_raises(edit self) -> Bool {
+  var any_moved = false
+  for seat in 0..@rivals.size {
+    if @leader() != @rivals[seat].bidder.dealer and @give_ground(seat) { any_moved = true }
+  }
+
+  any_moved
+}
+
+// Lets the rivals raise until the player is no longer in front, or they give up.
+pub fn Auction.answer_player(edit self) {
+  while @leader() == :you and @call_for_raises() {}
+}
+
+// Lets the rivals raise until none who is behind will go further.
+pub fn Auction.bid_out(edit self) {
+  while @call_for_raises() {}
+}
+
+fn Auction.would_lead(self, bid: Bid) -> Bool {
+  var trial = copy self
+  trial.place(bid)
+  trial.leader() == bid.bidder
+}
+
+// Returns the seller's hints for a bid that's behind: the least cash that would put it in front,
+// and the least share. If neither is enough alone, it tries the whole purse with a larger share.
+pub fn Auction.hints(self, bid: Bid, purse: Coins) -> List<Bid> {
+  more_cash = List.filled_by(purse + 1, cash => Bid { ..bid, cash })
+  more_share = List.filled_by(101, share => Bid { ..bid, share })
+  all_in = List.filled_by(101, share => Bid { ..bid, cash: purse, share })
+
+  var hints = List<Bid>()
+  if more_cash.first_where(trial => @would_lead(trial)) is some(hint) { hints.push(hint) }
+  if more_share.first_where(trial => @would_lead(trial)) is some(hint) { hints.push(hint) }
+  if hints.is_empty() and all_in.first_where(trial => @would_lead(trial)) is some(hint) {
+    hints.push(hint)
+  }
+
+  hints
+}
+
+pub type Reply = agrees | counters(Bid) | stands_firm | walks_out
+
+// Puts the seller's terms to the rival that they name.
+pub fn Auction.ask(edit self, terms: Bid) -> Reply {
+  seat = @rivals.find_where(rival => rival.bidder.dealer == terms.bidder)
+    else panic("only a rival who is still here is asked")
+  gain = bidder_gain(@chain, @rivals[seat].bidder.expected, terms)
+  if gain >= margins[margins.size - 1] { return :agrees }
+  if gain < -insulting_loss {
+    _ = @rivals.remove(seat)
+    @bids.retain(bid => bid.bidder != terms.bidder)
+    return :walks_out
+  }
+
+  before = @bid_of(terms.bidder)
+  while @give_ground(seat) {
+    if @bid_of(terms.bidder) is some(bid) and before != bid { return :counters(bid) }
+  }
+
+  :stands_firm
+}
