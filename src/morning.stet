@@ -1,0 +1,108 @@
+// The order of the day: every curio is offered once an hour, and then the collectors come.
+import random
+import ./auction { Auction }
+import ./cast { Curio, Dealer }
+import ./chain { Bid }
+import ./collectors { Collector }
+import ./market { Hour, Market, Sale, noon, opening }
+import ./tactics { Bidder }
+import ./valuation { Appraisal }
+
+pub const lot_count = (noon - opening) * Curio.all.size
+
+pub data Lot { number: Size, hour: Hour, curio: Curio }
+
+// How a lot ended. Only a computer seller leaves an appraisal.
+pub data Outcome { lot: Lot, seller: Dealer, appraisal: Appraisal?, sale: Sale? }
+
+pub type Morning {
+  pub readonly market: Market,
+  collectors: List<Collector>,
+  pub readonly outcomes: List<Outcome> = [],
+}
+
+pub fn Morning.new(seed: u64) -> Morning {
+  var rng = random.new(seed)
+  var owners: [Dealer; 4] = [:you, :marta, :osip, :fen]
+  rng.shuffle(edit owners)
+
+  // Nobody starts out knowing what their own curio is worth.
+  var friends = copy owners
+  while Curio.all.any(curio => friends[Int(curio)] == owners[Int(curio)]) {
+    rng.shuffle(edit friends)
+  }
+
+  Morning { market: Market(owners), collectors: friends.map(friend => Collector(friend, edit rng)) }
+}
+
+pub fn Morning.collector(self, curio: Curio) -> read Collector { @collectors[Int(curio)] }
+
+// Returns the lot that's due, or none at noon.
+pub fn Morning.lot(self) -> Lot? {
+  done = @outcomes.size
+  if done >= lot_count { return none }
+
+  per_hour = Curio.all.size
+  Lot { number: done + 1, hour: opening + done / per_hour, curio: Curio.all[done % per_hour] }
+}
+
+pub fn Morning.open(self, lot: Lot) -> Auction {
+  chain = @market.chain(lot.curio)
+  collector = @collector(lot.curio)
+  rivals = Dealer.all.filter(dealer => dealer != :you and dealer != chain.owner())
+  bidders = rivals.map(dealer => {
+    Bidder {
+      dealer,
+      purse: @market.purse(dealer),
+      expected: collector.expected_by(dealer, lot.hour),
+    }
+  })
+
+  Auction(chain, collector.expected_by(chain.owner(), lot.hour), bidders)
+}
+
+// Ends a lot that a computer dealer is selling.
+pub fn Morning.close_by_appraisal(edit self, lot: Lot, appraisal: Appraisal) -> Outcome {
+  // The appraisal that's kept to be shown is the one that decided the sale.
+  claim @outcomes == old @outcomes + [result] and result.appraisal == appraisal
+  claim if appraisal.choice() is some(chosen) {
+    result.sale is some(sale)
+      and sale.buyer == :dealer(chosen.bid)
+      and @market.sales == old @market.sales + [sale]
+  } else {
+    result.sale is none and @market.sales == old @market.sales
+  }
+
+  @close(lot, appraisal.choice()?.bid, appraisal)
+}
+
+// Ends a lot that the player is selling.
+pub fn Morning.close_by_player(edit self, lot: Lot, accepted: Bid?) -> Outcome {
+  require @market.chain(lot.curio).owner() == :you
+
+  @close(lot, accepted, none)
+}
+
+fn Morning.close(edit self, lot: Lot, accepted: Bid?, take appraisal: Appraisal?) -> Outcome {
+  seller = @market.chain(lot.curio).owner()
+  var sale: Sale? = none
+
+  // allow(slow-guard): The ledger has at most 20 sales to look through.
+  if accepted is some(bid) { sale = @market.sell(lot.hour, lot.curio, bid) }
+
+  outcome = Outcome { lot, seller, appraisal, sale }
+  @outcomes.push(outcome)
+  outcome
+}
+
+// Each collector buys from whoever owns the curio.
+pub fn Morning.welcome_collectors(edit self) -> List<Sale> {
+  require @lot() is none
+
+  Curio.all.map(curio => {
+    price = @collector(curio).pays_at_noon(@market.chain(curio).resales())
+
+    // allow(slow-guard): The ledger has at most 20 sales to look through.
+    @market.sell_to_collector(curio, price)
+  })
+}
