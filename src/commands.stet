@@ -1,0 +1,57 @@
+// The lines that a player can type.
+import ./cast { Dealer }
+import ./chain { Bid, Coins, Percent }
+
+// These change the game.
+pub type Move = bid(Bid) | ask(Bid) | accept(Dealer) | pass | wait_for_noon
+
+pub type Command = move(Move) | help | quit | blank
+
+// A line that can't be understood or obeyed. It leaves the game as it was.
+pub data Refusal { message: Text }
+
+pub fn parse(line: Str) -> Command {
+  spaced = line.lower_ascii().replace("+", " ")
+  words = spaced.words().list()
+  match words {
+    [] => :blank
+    ["bid", ..] => :move(:bid(parse_terms(:you, words[1..])))
+    [first, ..] if first.bytes[0].is_digit() => :move(:bid(parse_terms(:you, words)))
+    ["ask", name, ..] => :move(:ask(parse_terms(parse_rival(name), words[2..])))
+    ["accept", name] => :move(:accept(parse_rival(name)))
+    ["ask"] | ["accept"] => fail Refusal { message: which_rival }
+    ["pass"] | ["p"] | ["keep"] => :move(:pass)
+    ["noon"] => :move(:wait_for_noon)
+    ["help"] | ["?"] => :help
+    ["quit"] => :quit
+    else => fail Refusal { message: "I didn't follow that. Type help for the commands." }
+  }
+}
+
+const which_rival = "Name a dealer: Marta, Osip or Fen."
+
+fn parse_rival(name: Str) -> Dealer {
+  if Dealer.from_name(name) is some(dealer) and dealer != :you { return dealer }
+  fail Refusal { message: which_rival }
+}
+
+fn parse_terms(bidder: Dealer, words: [Str]) -> Bid {
+  match words {
+    [cash] => Bid { bidder, cash: parse_cash(cash), share: 0 }
+    [cash, share] => Bid { bidder, cash: parse_cash(cash), share: parse_share(share) }
+    else => fail Refusal { message: "Give the cash and then the share, as in 60 25%." }
+  }
+}
+
+fn parse_cash(word: Str) -> Coins {
+  if word.to_int() is some(number) and Coins.of(number) is some(cash) { return cash }
+  fail Refusal { message: "Cash is a whole number of coins that a purse could hold, as in 60 25%." }
+}
+
+fn parse_share(word: Str) -> Percent {
+  if word.trim_suffix("%").to_int() is some(number) and Percent.of(number) is some(share) {
+    return share
+  }
+
+  fail Refusal { message: "A share is a whole percentage from 0 to 100." }
+}

@@ -1,0 +1,25 @@
+test "a bid can be written in several ways" {
+  line = each("bid 60 25", " BID 60 + 25% ", "60+25%", "60\t25")
+  expect parse(line) == :move(:bid(Bid { bidder: :you, cash: 60, share: 25 }))
+}
+
+test "the share is optional, and may be all of the profit" {
+  expect parse("bid 60") == :move(:bid(Bid { bidder: :you, cash: 60, share: 0 }))
+  expect parse("bid 0 100") == :move(:bid(Bid { bidder: :you, cash: 0, share: 100 }))
+}
+
+test "a seller names a rival" {
+  expect parse("ask Fen 90 40%") == :move(:ask(Bid { bidder: :fen, cash: 90, share: 40 }))
+  expect parse("accept marta") == :move(:accept(:marta))
+  line = each("accept", "accept you", "accept bob", "ask 90 40")
+  expect parse(line) fails Refusal { message: "Name a dealer: Marta, Osip or Fen." }
+}
+
+test "terms that are out of range or out of order are refused" {
+  terms = each("", "-1", "25%", "1.5", "60 101", "60 -1", "1 2 3", "99999999999999999999")
+  expect parse("bid {terms}") fails Refusal { .. }
+}
+
+test "any line is either understood or refused" (line: Text) {
+  _ = parse(line) catch _ { :blank }
+}
