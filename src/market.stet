@@ -13,6 +13,8 @@ pub type Buyer = dealer(Bid) | collector(Coins)
 
 pub data Sale { hour: Hour, curio: Curio, buyer: Buyer, payments: List<Payment> }
 
+pub fn Sale.seller(self) -> Dealer { @payments[@payments.size - 1].dealer }
+
 pub fn Sale.price(self) -> Coins {
   match @buyer {
     :dealer(bid) => bid.cash

@@ -1,0 +1,57 @@
+import ./chain { Bid }
+
+fn new_market() -> Market { Market([:marta, :you, :osip, :fen]) }
+
+test "the report traces a profit, a loss and a leftover" {
+  var market = new_market()
+  _ = market.sell(8, :vase, Bid { bidder: :osip, cash: 40, share: 50 })
+  _ = market.sell(9, :vase, Bid { bidder: :you, cash: 30, share: 25 })
+  _ = market.sell(9, :clock, Bid { bidder: :fen, cash: 95, share: 10 })
+  for curio in Curio.all { _ = market.sell_to_collector(curio, 100) }
+
+  expect closing(market).join("\n") == """
+
+    === Closing report ===
+
+    The vase
+      8:00 Marta sold it to Osip for 40 + 50%.
+        Marta got 40, kept it all.
+      9:00 Osip sold it to you for 30 + 25%.
+        Osip got 30, kept it all (no profit, so no share).
+      12:00 You sold it to Countess Orlova for 100.
+        You got 100, paid Osip 17 (25% of 70 profit) and kept 83.
+        Osip got 17, paid Marta 3 (50% of 7 profit) and kept 14.
+        Marta got 3, kept it all.
+
+    The clock
+      9:00 You sold it to Fen for 95 + 10%.
+        You got 95, kept it all.
+      12:00 Fen sold it to Doctor Quill for 100.
+        Fen got 100, kept it all (10% of 5 profit rounds to 0).
+
+    The owl
+      12:00 Osip sold it to Colonel Brandt for 100.
+        Osip got 100, kept it all.
+
+    The globe
+      12:00 Fen sold it to Captain Adeyemi for 100.
+        Fen got 100, kept it all.
+
+    The purses
+             At dawn  - Bought  + Sold  + Shares in  - Shares out  = At noon
+      You        120        30     195            0            17        268
+      Fen        120        95     200            0             0        225
+      Osip       120        40     130           17             3        224
+      Marta      120         0      40            3             0        163
+      480 at dawn + 400 from collectors = 880 at noon.
+      Each cut was rounded down, and the leftover stayed with its payer.
+
+    You won the morning with 268 coins.
+    """
+}
+
+test "a tie is shared" {
+  var market = new_market()
+  for curio in [Curio.vase, Curio.clock] { _ = market.sell_to_collector(curio, 100) }
+  expect verdict(market) == "You and Marta won the morning with 220 coins each."
+}

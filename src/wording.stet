@@ -1,0 +1,64 @@
+// Phrases that several screens share.
+import unicode { Align }
+import ./chain { Bid, Chain, Payment }
+import ./market { Sale }
+
+pub fn terms(bid: Bid) -> Text { "{bid.cash} + {bid.share}%" }
+
+pub fn coins(count: Int) -> Text { count.with_noun("coin", "coins") }
+
+pub fn between(low: Int, high: Int) -> Text {
+  if low == high { "{low}" } else { "{low} to {high}" }
+}
+
+pub fn indented_table(rows: [List<Text>], alignments: [Align]) -> List<Text> {
+  unicode.format_table(rows, alignments).lines().map(line => "  {line}")
+}
+
+// Lists the promises on a curio in the order that they're paid.
+pub fn promises(chain: Chain) -> List<Text> {
+  var lines = List<Text>()
+  for at in reverse 1..chain.stakes.size {
+    stake = chain.stakes[at]
+    creditor = chain.stakes[at - 1].dealer
+    basis = if stake.shortfall() > 0 {
+      "anything over {stake.shortfall()}"
+    } else {
+      "anything more"
+    }
+
+    lines.push("  {stake.dealer.subject} must give {creditor.object} {stake.share}% of {basis}.")
+  }
+
+  lines
+}
+
+// Follows a sale's coins down the chain, as far as any of them go.
+pub fn payout(sale: Sale) -> List<Text> {
+  var lines = List<Text>()
+  for at, payment in reverse sale.payments {
+    if payment.received == 0 { break }
+
+    fate = if payment.cut > 0 {
+      "paid {sale.payments[at - 1].dealer.object} {payment.cut} ({share_of(payment)}) and kept {payment.kept}"
+    } else {
+      "kept it all{excuse(payment)}"
+    }
+
+    lines.push("  {payment.dealer.subject} got {payment.received}, {fate}.")
+  }
+
+  lines
+}
+
+fn share_of(payment: Payment) -> Text { "{payment.share}% of {payment.profit} profit" }
+
+// Says why a promise took no cut.
+fn excuse(payment: Payment) -> Text {
+  if payment.share == 0 { return "" }
+  if payment.profit == 0 {
+    " (no profit, so no share)"
+  } else {
+    " ({share_of(payment)} rounds to 0)"
+  }
+}
