@@ -1,0 +1,181 @@
+// The conversation with the player: a line comes in, and lines go out. It uses no ports.
+import ./auction { Auction }
+import ./cast { Dealer }
+import ./chain { Bid }
+import ./commands { Move, Refusal }
+import ./morning { Lot, Morning }
+import ./report
+import ./screens
+import ./wording { coins, terms }
+
+const tries_per_lot = 3
+
+// The lot that's on the block.
+type Block { lot: Lot, auction: Auction, tries: Size = tries_per_lot }
+
+pub type Game {
+  morning: Morning,
+  block: Block? = none,  // This is none once the collectors have come.
+  output: List<Text> = [],
+  pub readonly has_quit: Bool = false,
+}
+
+pub fn Game.new(seed: u64) -> Game {
+  var game = Game { morning: Morning(seed) }
+  game.output += ["THE MUCH RESOLD VASE (seed {seed})", "", screens.introduction]
+  game.open_next_lot()
+  game.prompt()
+  game
+}
+
+// Returns the lines that haven't been shown yet.
+pub fn Game.take_output(edit self) -> List<Text> { replace(edit @output, []) }
+
+pub fn Game.hear(edit self, line: Str) {
+  @obey(line) catch refusal { @say(refusal.message) }
+  if not @has_quit { @prompt() }
+}
+
+pub fn Game.wait_for_noon(edit self) {
+  while @block is some(block) { @pass(copy block) }
+}
+
+fn Game.say(edit self, line: Str) { @output.push(line) }
+
+fn Game.prompt(edit self) {
+  block = @block else return @say("The market is closed. quit?")
+  purse = coins(@morning.market.purse(:you))
+  tries = block.tries.with_noun("try", "tries")
+  if block.auction.seller() != :you {
+    @say("> You have {purse} and {tries}. bid CASH SHARE, or pass?")
+  } else {
+    @say("> You have {purse}. accept NAME, or keep?")
+  }
+}
+
+fn Game.obey(edit self, line: Str) {
+  match commands.parse(line) {
+    :move(move) => @play(move)
+    :help => @say(screens.help)
+    :quit => @has_quit = true
+    :blank => {}
+  }
+}
+
+// A move works on a copy of the block, and either puts that back or opens the next lot.
+fn Game.play(edit self, move: Move) {
+  block = copy (@block else fail Refusal { message: "The trading is over." })
+  match move {
+    :bid(bid) => @bid(block, bid)
+    :ask(_) => fail Refusal { message: "The dealers won't hear counteroffers." }
+    :accept(dealer) => @accept(block, dealer)
+    :pass => @pass(block)
+    :wait_for_noon => @wait_for_noon()
+  }
+}
+
+fn Game.open_next_lot(edit self) {
+  lot = @morning.lot() else {
+    @block = none
+    sales = @morning.welcome_collectors()
+    @output += screens.arrivals(@morning, sales) + report.closing(@morning.market)
+    return
+  }
+
+  auction = @morning.open(lot)
+  @output += screens.lot_opening(@morning, lot)
+  @announce_bids(auction, [])
+  if auction.seller() != :you { @announce_leader(auction) }
+  @block = Block { lot, auction }
+}
+
+fn Game.announce_bids(edit self, auction: Auction, announced: [Bid]) {
+  for bid in auction.bids.filter(each => not announced.has(each)) {
+    verb = if announced.any(earlier => earlier.bidder == bid.bidder) { "raises to" } else { "bids" }
+    @say("{bid.bidder.subject} {verb} {terms(bid)}.")
+  }
+}
+
+fn Game.announce_leader(edit self, auction: Auction) {
+  seller = auction.seller().subject
+  match auction.leader() {
+    some(leader) => @say("{seller} leans toward {leader.object}.")
+    none => @say("{seller} isn't tempted yet.")
+  }
+}
+
+fn Game.check_purse(self, lot: Lot, bid: Bid) {
+  if @morning.market.can_bid(lot.curio, bid) { return }
+  purse = coins(@morning.market.purse(bid.bidder))
+  fail Refusal { message: "{bid.bidder.subject} can only find {purse}. Try a larger share." }
+}
+
+fn Game.bid(edit self, take block: Block, bid: Bid) {
+  if block.auction.seller() == :you { fail Refusal { message: "You can't bid on your own curio." } }
+  @check_purse(block.lot, bid)
+
+  block.tries -= 1
+  edit auction = block.auction
+  auction.place(bid)
+  @say("You bid {terms(bid)}.")
+  if auction.leader() == :you {
+    announced = copy auction.bids
+    auction.answer_player()
+    @announce_bids(auction, announced)
+    if auction.leader() != :you { @announce_leader(auction) }
+  } else {
+    @announce_leader(auction)
+    if block.tries > 0 { @hint(auction, bid) }
+  }
+
+  if auction.leader() == :you or block.tries == 0 {
+    @let_seller_choose(block)
+  } else {
+    @block = block
+  }
+}
+
+fn Game.hint(edit self, auction: Auction, bid: Bid) {
+  hints = auction.hints(bid, @morning.market.purse(:you)).map(hint => terms(hint))
+  remark = if hints.is_empty() {
+    "Your purse is too light for this one."
+  } else {
+    "Make it {hints.join(", or ")}, and I'm listening."
+  }
+
+  @say("{auction.seller().subject}: \"{remark}\"")
+}
+
+fn Game.pass(edit self, take block: Block) {
+  if block.auction.seller() == :you {
+    @close_own(block.lot, none)
+  } else {
+    @let_seller_choose(block)
+  }
+}
+
+fn Game.let_seller_choose(edit self, take block: Block) {
+  announced = copy block.auction.bids
+  block.auction.bid_out()
+  @announce_bids(block.auction, announced)
+  @output += screens.hammer(@morning.close_by_appraisal(block.lot, block.auction.appraisal()))
+  @open_next_lot()
+}
+
+fn Block.check_selling(self) {
+  if @auction.seller() != :you {
+    fail Refusal { message: "The {@lot.curio.name} isn't yours to sell." }
+  }
+}
+
+fn Game.accept(edit self, block: Block, dealer: Dealer) {
+  block.check_selling()
+  bid = block.auction.bid_of(dealer)
+    else fail Refusal { message: "{dealer.subject} has no bid in." }
+  @close_own(block.lot, bid)
+}
+
+fn Game.close_own(edit self, lot: Lot, accepted: Bid?) {
+  @output += screens.hammer(@morning.close_by_player(lot, accepted))
+  @open_next_lot()
+}

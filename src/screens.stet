@@ -1,0 +1,93 @@
+// What the player is shown during the morning. Prices are given only as the player knows them.
+import ./cast { Curio, Dealer }
+import ./collectors { Span, fame_bonus, with_fame }
+import ./market { Hour, Sale }
+import ./morning { Lot, Morning, Outcome, lot_count }
+import ./wording { between, indented_table, payout, promises, terms }
+
+pub const introduction = """
+  You, Marta, Osip and Fen each have a curio. Every hour all four go on the block.
+  At noon each one's collector buys it from whoever has it, and pays {fame_bonus} extra for
+  every time it was resold. Each of you knows one collector's price, and the rest
+  is rumour. The fullest purse wins.
+
+  A bid is cash plus a share: "bid 60 25" pays 60 now, and promises the seller 25%
+  of your profit on that curio. Older promises take their cut of that share in turn.
+  Nothing is owed on a loss. Each cut is rounded down, and its payer keeps the
+  leftover. Type help for the commands.
+  """
+
+pub const help = """
+  When a dealer is selling:
+    bid 60 25        offer 60 coins and 25% of your profit (or just: 60 25)
+    pass             let the others fight over it (or: p)
+  When you're selling:
+    accept fen       sell on Fen's bid
+    keep             hold on to it for another hour
+  At any time:
+    noon             pass on everything until the collectors come
+    quit             go home now
+  """
+
+// Returns what the player knows of the noon price, after this many resales.
+fn noon_price(morning: Morning, curio: Curio, hour: Hour, resales: Size) -> Span {
+  known = morning.collector(curio).known_to(:you, hour)
+  Span { low: with_fame(known.low, resales), high: with_fame(known.high, resales) }
+}
+
+pub fn stalls(morning: Morning, hour: Hour) -> List<Text> {
+  var rows: List<List<Text>> = [["Curio", "Owner", "Resales", "Collector", "Would pay"]]
+  for curio in Curio.all {
+    chain = morning.market.chain(curio)
+    price = noon_price(morning, curio, hour, chain.resales())
+    source = if morning.collector(curio).friend == :you { " (your friend)" } else { "" }
+    rows.push([
+      curio.name,
+      chain.owner().subject,
+      "{chain.resales()}",
+      curio.collector,
+      "{between(price.low, price.high)}{source}",
+    ])
+  }
+
+  purses = Dealer.all.map(dealer => "{dealer.subject} {morning.market.purse(dealer)}")
+  indented_table(rows, [:left, :left, :right]) + ["  Purses: {purses.join(", ")}."]
+}
+
+pub fn lot_opening(morning: Morning, lot: Lot) -> List<Text> {
+  var lines = List<Text>()
+  if lot.curio == Curio.all[0] {
+    lines += ["", "=== {lot.hour} o'clock ==="]
+    lines += stalls(morning, lot.hour)
+  }
+
+  chain = morning.market.chain(lot.curio)
+  price = noon_price(morning, lot.curio, lot.hour, chain.resales() + 1)
+  source = if morning.collector(lot.curio).friend == :you { "Only you know" } else { "Rumour says" }
+  lines += [
+    "",
+    "--- Lot {lot.number} of {lot_count}: {lot.curio.title}, offered by {chain.owner().object} ---",
+    "{source} that {lot.curio.collector} would pay its next owner {between(price.low, price.high)}.",
+  ]
+  lines + promises(chain)
+}
+
+pub fn hammer(outcome: Outcome) -> List<Text> {
+  if outcome.sale is some(sale) and sale.buyer is :dealer(bid) {
+    return ["Sold to {bid.bidder.object} for {terms(bid)}!"] + payout(sale)
+  }
+
+  ["No sale. {outcome.seller.subject} kept the {outcome.lot.curio.name}."]
+}
+
+pub fn arrivals(morning: Morning, sales: [Sale]) -> List<Text> {
+  var lines: List<Text> = ["", "=== Noon ==="]
+  for sale in sales {
+    greeting = "{sale.curio.collector} winks at {morning.collector(sale.curio).friend.object}"
+    lines.push(
+      "{greeting}, and pays {sale.seller().object} {sale.price()} for the {sale.curio.name}."
+    )
+  }
+
+  lines
+}
