@@ -48,6 +48,8 @@ fn Game.prompt(edit self) {
   tries = block.tries.with_noun("try", "tries")
   if block.auction.seller() != :you {
     @say("> You have {purse} and {tries}. bid CASH SHARE, or pass?")
+  } else if block.tries > 0 {
+    @say("> You have {purse} and {tries}. accept NAME, ask NAME CASH SHARE, or keep?")
   } else {
     @say("> You have {purse}. accept NAME, or keep?")
   }
@@ -67,7 +69,7 @@ fn Game.play(edit self, move: Move) {
   block = copy (@block else fail Refusal { message: "The trading is over." })
   match move {
     :bid(bid) => @bid(block, bid)
-    :ask(_) => fail Refusal { message: "The dealers won't hear counteroffers." }
+    :ask(wanted) => @ask(block, wanted)
     :accept(dealer) => @accept(block, dealer)
     :pass => @pass(block)
     :wait_for_noon => @wait_for_noon()
@@ -173,6 +175,30 @@ fn Game.accept(edit self, block: Block, dealer: Dealer) {
   bid = block.auction.bid_of(dealer)
     else fail Refusal { message: "{dealer.subject} has no bid in." }
   @close_own(block.lot, bid)
+}
+
+fn Game.ask(edit self, take block: Block, wanted: Bid) {
+  name = wanted.bidder.subject
+  block.check_selling()
+  if block.tries == 0 {
+    fail Refusal { message: "The dealers have had enough haggling." }
+  }
+
+  if not block.auction.has_rival(wanted.bidder) { fail Refusal { message: "{name} has left." } }
+  @check_purse(block.lot, wanted)
+
+  match block.auction.ask(wanted) {
+    :agrees => {
+      @say("{name}: \"You drive a hard bargain. Done.\"")
+      return @close_own(block.lot, wanted)
+    }
+    :counters(bid) => @say("{name}: \"Too steep. I could go to {terms(bid)}.\"")
+    :stands_firm => @say("{name}: \"No. You've had my last word.\"")
+    :walks_out => @say("{name}: \"For that {block.lot.curio.name}? Good day!\" {name} walks off.")
+  }
+
+  block.tries -= 1
+  @block = block
 }
 
 fn Game.close_own(edit self, lot: Lot, accepted: Bid?) {

@@ -23,6 +23,7 @@ pub const help = """
     pass             let the others fight over it (or: p)
   When you're selling:
     accept fen       sell on Fen's bid
+    ask fen 90 40    name your terms. Fen may agree, counter or, if insulted, walk off
     keep             hold on to it for another hour
   At any time:
     noon             pass on everything until the collectors come

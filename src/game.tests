@@ -1,0 +1,92 @@
+import ./chain { Percent }
+import ./tactics { Bidder }
+
+// With this seed you sell the first lot, and Fen the second.
+fn new_game() -> Game {
+  var game = Game(1)
+  _ = game.take_output()
+  game
+}
+
+fn Game.reply(edit self, line: Str) -> Text {
+  @hear(line)
+  @take_output().join("\n")
+}
+
+test "a seller can accept a bid, or name terms" {
+  var game = new_game()
+  expect game.reply("accept fen").starts_with("Sold to Fen")
+
+  game = new_game()
+  expect game.reply("ask osip 30 5").contains("Sold to Osip for 30 + 5%!")
+}
+
+test "a dealer who has walked off can't be sold to" {
+  var game = new_game()
+  game.block = Block {
+    lot: game.morning.lot() else panic("the morning has just begun"),
+    auction: Auction(game.morning.market.chain(:vase), 100, [
+      Bidder { dealer: :osip, purse: 120, expected: 60 },
+    ]),
+  }
+
+  expect game.reply("ask osip 110 50").contains("Osip walks off.")
+  expect game.reply("accept osip").starts_with("Osip has no bid in.")
+  expect game.reply("ask osip 1 0").starts_with("Osip has left.")
+}
+
+test "a buyer gets hints, and three tries" {
+  var game = new_game()
+  _ = game.reply("keep")
+  for _ in 0..2 { expect game.reply("bid 1").contains("Fen: \"Make it ") }
+  expect game.reply("bid 1").contains("--- Lot 3 of 16")
+}
+
+test "a bid that nobody can top wins at once" {
+  var game = new_game()
+  _ = game.reply("keep")
+  expect game.reply("bid 120 100").contains("Sold to you for 120 + 100%!")
+}
+
+test "a refused move changes nothing, and costs no try" {
+  (before, line, message) = each(
+    ("", "bid 10", "You can't bid on your own curio."),
+    ("", "ask fen 999", "Fen can only find"),
+    ("keep", "bid 72057594037927936", "You can only find"),
+    ("keep", "accept marta", "The clock isn't yours to sell."),
+    ("keep", "ask marta 1", "The clock isn't yours to sell."),
+    ("noon", "bid 10", "The trading is over."),
+    ("noon", "noon", "The trading is over."),
+  )
+  var game = new_game()
+  _ = game.reply(before)
+  untouched = copy game
+  expect game.reply(line).starts_with(message)
+  expect game == untouched
+}
+
+type Step = bid(u8, Percent) | ask(Dealer, u8, Percent) | accept(Dealer) | pass
+
+test "whatever the player does, the morning ends with a report that balances" (
+  seed: u64,
+  steps: [Step; 40],
+) {
+  var game = Game(seed)
+  for step in steps {
+    game.hear(match step {
+      :bid(cash, share) => "bid {cash} {share}"
+      :ask(dealer, cash, share) => "ask {dealer.name} {cash} {share}"
+      :accept(dealer) => "accept {dealer.name}"
+      :pass => "pass"
+    })
+  }
+
+  game.wait_for_noon()
+  lines = game.take_output()
+  top = lines.find("The purses") else panic("the report is missing")
+  for row in lines[top + 2..top + 6] {
+    [dawn, bought, sold, shares_in, shares_out, noon] =
+      row.words().filter_map(word => word.to_int()) else panic("a row has six figures")
+    expect dawn - bought + sold + shares_in - shares_out == noon
+  }
+}
