@@ -47,12 +47,14 @@ pub fn Collector.known_to(self, dealer: Dealer, hour: Hour) -> Span {
   if dealer == @friend { Span { low: @price, high: @price } } else { @rumour(hour) }
 }
 
-// Returns the price that the dealer counts on, before fame.
+// Returns the price that the dealer counts on, before fame. A guess is in round tens, as a real
+// price is, so a valuation that's shown doesn't give away who is the friend.
 pub fn Collector.expected_by(self, dealer: Dealer, hour: Hour) -> Coins {
   claim if dealer == @friend { result == @price }
 
   span = @known_to(dealer, hour)
-  span.low + (span.high - span.low) * @rumours[hour - opening].hunches[Int(dealer)] / 100
+  above = (span.high - span.low) * @rumours[hour - opening].hunches[Int(dealer)] / 100
+  span.low + (above + 5) / 10 * 10
 }
 
 pub proof fn strangers_go_by_rumour(a: Collector, b: Collector, dealer: Dealer, hour: Hour) {

@@ -8,6 +8,7 @@ test "rumours are true, and close in on the price" (seed: u32) {
     expect span.high - span.low == width
     expect span.low <= collector.expected_by(:fen, 8 + at) <= span.high
     expect collector.expected_by(:osip, 8 + at) == collector.price
+    expect collector.expected_by(:fen, 8 + at) % 10 == 0
     before = span
   }
 

@@ -43,7 +43,7 @@ pub fn Game.wait_for_noon(edit self) {
 fn Game.say(edit self, line: Str) { @output.push(line) }
 
 fn Game.prompt(edit self) {
-  block = @block else return @say("The market is closed. quit?")
+  block = @block else return @say("> The market is closed. why LOT, or quit?")
   purse = coins(@morning.market.purse(:you))
   tries = block.tries.with_noun("try", "tries")
   if block.auction.seller() != :you {
@@ -58,10 +58,24 @@ fn Game.prompt(edit self) {
 fn Game.obey(edit self, line: Str) {
   match commands.parse(line) {
     :move(move) => @play(move)
+    :why(number) => @explain(number)
     :help => @say(screens.help)
     :quit => @has_quit = true
     :blank => {}
   }
+}
+
+// Shows a computer seller's valuation of this lot, or else of the latest one.
+fn Game.explain(edit self, number: Int?) {
+  outcome = match number {
+    some(wanted) => @morning.outcomes.first_where(each => each.lot.number == wanted)
+      else fail Refusal { message: "No lot with that number has closed." }
+    none => @morning.outcomes.last_where(each => each.appraisal is not none)
+      else fail Refusal { message: "Ask again once a dealer has closed a lot." }
+  }
+
+  appraisal = outcome.appraisal else fail Refusal { message: "That lot was yours. You tell me!" }
+  @output += screens.reasons(outcome.lot, appraisal)
 }
 
 // A move works on a copy of the block, and either puts that back or opens the next lot.

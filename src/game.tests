@@ -65,6 +65,21 @@ test "a refused move changes nothing, and costs no try" {
   expect game == untouched
 }
 
+test "a valuation is shown only afterward, and then never changes" {
+  var game = new_game()
+  _ = game.reply("keep")
+  expect game.reply("why").starts_with("Ask again")
+  expect game.reply("why 1").starts_with("That lot was yours.")
+  for number in [-1, 0, 2, 17] { expect game.reply("why {number}").starts_with("No lot") }
+
+  _ = game.reply("bid 120 100")
+  shown = game.reply("why")
+  expect shown.lines().any(line => line.starts_with("  You") and line.ends_with("<- chosen"))
+
+  _ = game.reply("noon")
+  expect game.reply("why 2").cut('>').0 == shown.cut('>').0
+}
+
 type Step = bid(u8, Percent) | ask(Dealer, u8, Percent) | accept(Dealer) | pass
 
 test "whatever the player does, the morning ends with a report that balances" (

@@ -3,6 +3,7 @@ import ./cast { Curio, Dealer }
 import ./collectors { Span, fame_bonus, with_fame }
 import ./market { Hour, Sale }
 import ./morning { Lot, Morning, Outcome, lot_count }
+import ./valuation { Appraisal }
 import ./wording { between, indented_table, payout, promises, terms }
 
 pub const introduction = """
@@ -26,6 +27,7 @@ pub const help = """
     ask fen 90 40    name your terms. Fen may agree, counter or, if insulted, walk off
     keep             hold on to it for another hour
   At any time:
+    why, why 3       see how the seller valued each bid on the last lot, or on lot 3
     noon             pass on everything until the collectors come
     quit             go home now
   """
@@ -74,11 +76,47 @@ pub fn lot_opening(morning: Morning, lot: Lot) -> List<Text> {
 }
 
 pub fn hammer(outcome: Outcome) -> List<Text> {
+  invitation = if outcome.appraisal is none { "" } else { " (Type why for the reasons.)" }
   if outcome.sale is some(sale) and sale.buyer is :dealer(bid) {
-    return ["Sold to {bid.bidder.object} for {terms(bid)}!"] + payout(sale)
+    return ["Sold to {bid.bidder.object} for {terms(bid)}!{invitation}"] + payout(sale)
   }
 
-  ["No sale. {outcome.seller.subject} kept the {outcome.lot.curio.name}."]
+  ["No sale. {outcome.seller.subject} kept the {outcome.lot.curio.name}.{invitation}"]
+}
+
+pub fn reasons(lot: Lot, appraisal: Appraisal) -> List<Text> {
+  chosen = appraisal.choice()
+  var rows: List<List<Text>> = [["", "Bid", "Cash", "- Owed", "+ At noon", "- Owed", "= Worth"]]
+  for each in appraisal.valuations {
+    bid = each.bid
+    figures = [
+      bid.cash,
+      bid.cash - each.now,
+      each.promised,
+      each.promised - each.at_noon,
+      each.worth(),
+    ]
+    rows.push(valuation_row(bid.bidder.subject, terms(bid), figures, chosen == each))
+  }
+
+  unsold = with_fame(appraisal.expected, appraisal.resales)
+  resold = with_fame(appraisal.expected, appraisal.resales + 1)
+  if_kept = [0, 0, unsold, unsold - appraisal.keeping, appraisal.keeping]
+  rows.push(valuation_row("Keep", "", if_kept, chosen is none))
+
+  seller = appraisal.seller.subject
+  var lines: List<Text> = [
+    "Lot {lot.number}: {seller} expected the {lot.curio.name} to fetch {unsold} at noon, or {resold} if resold.",
+  ]
+  lines += indented_table(rows, [:left, :right, :right, :right, :right, :right, :right])
+  lines + ["  \"Owed\" is what older promises would take, less what would come back to {seller}."]
+}
+
+fn valuation_row(name: Str, bid: Str, figures: [Int], is_chosen: Bool) -> List<Text> {
+  var row: List<Text> = [name, bid]
+  row += figures.map(figure => "{figure}")
+  if is_chosen { row.push("<- chosen") }
+  row
 }
 
 pub fn arrivals(morning: Morning, sales: [Sale]) -> List<Text> {
