@@ -5,7 +5,7 @@ import ./chain { Bid, Coins, Percent }
 // These change the game.
 pub type Move = bid(Bid) | ask(Bid) | accept(Dealer) | pass | wait_for_noon
 
-pub type Command = move(Move) | why(Int?) | help | quit | blank
+pub type Command = move(Move) | weigh(Bid) | why(Int?) | market | help | quit | blank
 
 // A line that can't be understood or obeyed. It leaves the game as it was.
 pub data Refusal { message: Text }
@@ -22,6 +22,8 @@ pub fn parse(line: Str) -> Command {
     ["ask"] | ["accept"] => fail Refusal { message: which_rival }
     ["pass"] | ["p"] | ["keep"] => :move(:pass)
     ["noon"] => :move(:wait_for_noon)
+    ["weigh", ..] => :weigh(parse_terms(:you, words[1..]))
+    ["market"] => :market
     ["why"] => :why(none)
     ["why", lot] => :why(lot.to_int() else fail Refusal { message: "Give a lot, as in why 3." })
     ["help"] | ["?"] => :help

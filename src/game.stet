@@ -59,6 +59,8 @@ fn Game.obey(edit self, line: Str) {
   match commands.parse(line) {
     :move(move) => @play(move)
     :why(number) => @explain(number)
+    :weigh(bid) => @say(screens.weighing(@morning, @current_block().lot, bid))
+    :market => @output += screens.survey(@morning, @current_block().lot.hour)
     :help => @say(screens.help)
     :quit => @has_quit = true
     :blank => {}
@@ -78,9 +80,13 @@ fn Game.explain(edit self, number: Int?) {
   @output += screens.reasons(outcome.lot, appraisal)
 }
 
+fn Game.current_block(self) -> Block {
+  @block else fail Refusal { message: "The trading is over." }
+}
+
 // A move works on a copy of the block, and either puts that back or opens the next lot.
 fn Game.play(edit self, move: Move) {
-  block = copy (@block else fail Refusal { message: "The trading is over." })
+  block = @current_block()
   match move {
     :bid(bid) => @bid(block, bid)
     :ask(wanted) => @ask(block, wanted)
@@ -100,8 +106,13 @@ fn Game.open_next_lot(edit self) {
 
   auction = @morning.open(lot)
   @output += screens.lot_opening(@morning, lot)
-  @announce_bids(auction, [])
-  if auction.seller() != :you { @announce_leader(auction) }
+  if auction.seller() == :you {
+    @output += screens.offers(@morning, lot, auction.bids)
+  } else {
+    @announce_bids(auction, [])
+    @announce_leader(auction)
+  }
+
   @block = Block { lot, auction }
 }
 

@@ -80,6 +80,21 @@ test "a valuation is shown only afterward, and then never changes" {
   expect game.reply("why 2").cut('>').0 == shown.cut('>').0
 }
 
+test "weighing terms and looking around are free" {
+  var game = new_game()
+  untouched = copy game
+
+  // Rumour has the next owner getting 80 to 240.
+  expect game.reply("weigh 100 50")
+    .starts_with("Selling for 100 + 50% would leave you 100 now and 0 to 70 at noon.")
+  expect game.reply("market").count("60 to 220") == 3
+  expect game == untouched
+
+  _ = game.reply("ask osip 30 5")
+  expect game.reply("weigh 100 50").contains("would gain you -20 to 70.")
+  expect game.reply("market").contains("vase:\n  Osip must give you 5% of anything over 30.")
+}
+
 type Step = bid(u8, Percent) | ask(Dealer, u8, Percent) | accept(Dealer) | pass
 
 test "whatever the player does, the morning ends with a report that balances" (

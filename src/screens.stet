@@ -1,9 +1,10 @@
 // What the player is shown during the morning. Prices are given only as the player knows them.
 import ./cast { Curio, Dealer }
+import ./chain { Bid }
 import ./collectors { Span, fame_bonus, with_fame }
 import ./market { Hour, Sale }
 import ./morning { Lot, Morning, Outcome, lot_count }
-import ./valuation { Appraisal }
+import ./valuation { Appraisal, bidder_gain, value_bid, value_unsold }
 import ./wording { between, indented_table, payout, promises, terms }
 
 pub const introduction = """
@@ -27,6 +28,8 @@ pub const help = """
     ask fen 90 40    name your terms. Fen may agree, counter or, if insulted, walk off
     keep             hold on to it for another hour
   At any time:
+    weigh 60 25      work out what those terms would bring you, without offering them
+    market           see the rumours, the purses and every promise
     why, why 3       see how the seller valued each bid on the last lot, or on lot 3
     noon             pass on everything until the collectors come
     quit             go home now
@@ -38,7 +41,7 @@ fn noon_price(morning: Morning, curio: Curio, hour: Hour, resales: Size) -> Span
   Span { low: with_fame(known.low, resales), high: with_fame(known.high, resales) }
 }
 
-pub fn stalls(morning: Morning, hour: Hour) -> List<Text> {
+fn stalls(morning: Morning, hour: Hour) -> List<Text> {
   var rows: List<List<Text>> = [["Curio", "Owner", "Resales", "Collector", "Would pay"]]
   for curio in Curio.all {
     chain = morning.market.chain(curio)
@@ -57,6 +60,16 @@ pub fn stalls(morning: Morning, hour: Hour) -> List<Text> {
   indented_table(rows, [:left, :left, :right]) + ["  Purses: {purses.join(", ")}."]
 }
 
+pub fn survey(morning: Morning, hour: Hour) -> List<Text> {
+  var lines = stalls(morning, hour)
+  for curio in Curio.all {
+    chain = morning.market.chain(curio)
+    if chain.resales() > 0 { lines += ["Promises on the {curio.name}:"] + promises(chain) }
+  }
+
+  lines
+}
+
 pub fn lot_opening(morning: Morning, lot: Lot) -> List<Text> {
   var lines = List<Text>()
   if lot.curio == Curio.all[0] {
@@ -73,6 +86,41 @@ pub fn lot_opening(morning: Morning, lot: Lot) -> List<Text> {
     "{source} that {lot.curio.collector} would pay its next owner {between(price.low, price.high)}.",
   ]
   lines + promises(chain)
+}
+
+// Lists the opening bids for the player's own curio, with what each would bring.
+pub fn offers(morning: Morning, lot: Lot, bids: [Bid]) -> List<Text> {
+  var lines = bids.map(bid => {
+    "{bid.bidder.subject} bids {terms(bid)}, which leaves you {proceeds(morning, lot, bid)}."
+  })
+
+  if bids.is_empty() { lines.push("Nobody bids.") }
+
+  chain = morning.market.chain(lot.curio)
+  known = morning.collector(lot.curio).known_to(:you, lot.hour)
+  kept = between(value_unsold(chain, :you, known.low), value_unsold(chain, :you, known.high))
+  lines + ["Keeping it until noon would leave you {kept}."]
+}
+
+fn proceeds(morning: Morning, lot: Lot, bid: Bid) -> Text {
+  chain = morning.market.chain(lot.curio)
+  known = morning.collector(lot.curio).known_to(:you, lot.hour)
+  worst = value_bid(copy chain, :you, known.low, bid)
+  best = value_bid(copy chain, :you, known.high, bid)
+  "{worst.now} now and {between(worst.at_noon, best.at_noon)} at noon"
+}
+
+pub fn weighing(morning: Morning, lot: Lot, bid: Bid) -> Text {
+  chain = morning.market.chain(lot.curio)
+  if chain.owner() == :you {
+    // Any rival will do, since the seller's part doesn't depend on who buys.
+    from_rival = Bid { ..bid, bidder: :marta }
+    return "Selling for {terms(bid)} would leave you {proceeds(morning, lot, from_rival)}."
+  }
+
+  known = morning.collector(lot.curio).known_to(:you, lot.hour)
+  gain = between(bidder_gain(chain, known.low, bid), bidder_gain(chain, known.high, bid))
+  "Buying for {terms(bid)} and keeping it until noon would gain you {gain}."
 }
 
 pub fn hammer(outcome: Outcome) -> List<Text> {
