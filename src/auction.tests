@@ -28,10 +28,12 @@ test "rivals overtake a modest bid, and give up against a rich one" {
 }
 
 test "hints are the least that would lead, within the purse" {
-  auction = osip_sells()  // Marta's 96 + 10% is worth 97 to Osip.
+  auction = osip_sells()  // Marta's 96 + 10% is worth 96 to Osip.
   low = cash_from(:you, 50)
-  expect auction.hints(low, 120) == [cash_from(:you, 98), Bid { ..low, share: 80 }]
-  expect auction.hints(low, 97) == [Bid { ..low, share: 80 }]
+  expect auction.hints(low, 120) == [cash_from(:you, 97), Bid { ..low, share: 99 }]
+  expect auction.hints(low, 96) == [Bid { ..low, share: 99 }]
+  expect auction.hints(cash_from(:you, 0), 60) == [Bid { bidder: :you, cash: 60, share: 94 }]
+  expect auction.hints(cash_from(:you, 0), 0).is_empty()
 }
 
 test "a rival agrees to terms within its limit, and haggles over the rest" {

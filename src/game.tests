@@ -45,7 +45,7 @@ test "a buyer gets hints, and three tries" {
 test "a bid that nobody can top wins at once" {
   var game = new_game()
   _ = game.reply("keep")
-  expect game.reply("bid 120 100").contains("Sold to you for 120 + 100%!")
+  expect game.reply("bid 150 100").contains("Sold to you for 150 + 100%!")
 }
 
 test "a refused move changes nothing, and costs no try" {
@@ -72,7 +72,7 @@ test "a valuation is shown only afterward, and then never changes" {
   expect game.reply("why 1").starts_with("That lot was yours.")
   for number in [-1, 0, 2, 17] { expect game.reply("why {number}").starts_with("No lot") }
 
-  _ = game.reply("bid 120 100")
+  _ = game.reply("bid 150 100")
   shown = game.reply("why")
   expect shown.lines().any(line => line.starts_with("  You") and line.ends_with("<- chosen"))
 

@@ -3,7 +3,7 @@ import arrays
 import ./cast { Curio, Dealer }
 import ./chain { Bid, Chain, Coins, Payment, kept_by }
 
-pub const starting_purse = 120
+pub const starting_purse = 150
 
 pub type Hour = Int where 8 <= it <= 12
 pub const opening: Hour = 8

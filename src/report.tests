@@ -39,19 +39,19 @@ test "the report traces a profit, a loss and a leftover" {
 
     The purses
              At dawn  - Bought  + Sold  + Shares in  - Shares out  = At noon
-      You        120        30     195            0            17        268
-      Fen        120        95     200            0             0        225
-      Osip       120        40     130           17             3        224
-      Marta      120         0      40            3             0        163
-      480 at dawn + 400 from collectors = 880 at noon.
+      You        150        30     195            0            17        298
+      Fen        150        95     200            0             0        255
+      Osip       150        40     130           17             3        254
+      Marta      150         0      40            3             0        193
+      600 at dawn + 400 from collectors = 1000 at noon.
       Each cut was rounded down, and the leftover stayed with its payer.
 
-    You won the morning with 268 coins.
+    You won the morning with 298 coins.
     """
 }
 
 test "a tie is shared" {
   var market = new_market()
   for curio in [Curio.vase, Curio.clock] { _ = market.sell_to_collector(curio, 100) }
-  expect verdict(market) == "You and Marta won the morning with 220 coins each."
+  expect verdict(market) == "You and Marta won the morning with 250 coins each."
 }

@@ -134,7 +134,9 @@ pub fn hammer(outcome: Outcome) -> List<Text> {
 
 pub fn reasons(lot: Lot, appraisal: Appraisal) -> List<Text> {
   chosen = appraisal.choice()
-  var rows: List<List<Text>> = [["", "Bid", "Cash", "- Owed", "+ At noon", "- Owed", "= Worth"]]
+  var rows: List<List<Text>> = [
+    ["", "Bid", "Cash", "- Owed", "+ At noon", "- Owed", "- Doubt", "= Worth"],
+  ]
   for each in appraisal.valuations {
     bid = each.bid
     figures = [
@@ -142,22 +144,27 @@ pub fn reasons(lot: Lot, appraisal: Appraisal) -> List<Text> {
       bid.cash - each.now,
       each.promised,
       each.promised - each.at_noon,
-      each.worth(),
+      each.at_noon - appraisal.discounted(each.at_noon),
+      appraisal.worth(each),
     ]
     rows.push(valuation_row(bid.bidder.subject, terms(bid), figures, chosen == each))
   }
 
   unsold = with_fame(appraisal.expected, appraisal.resales)
   resold = with_fame(appraisal.expected, appraisal.resales + 1)
-  if_kept = [0, 0, unsold, unsold - appraisal.keeping, appraisal.keeping]
+  reserve = appraisal.discounted(appraisal.keeping)
+  if_kept = [0, 0, unsold, unsold - appraisal.keeping, appraisal.keeping - reserve, reserve]
   rows.push(valuation_row("Keep", "", if_kept, chosen is none))
 
   seller = appraisal.seller.subject
   var lines: List<Text> = [
     "Lot {lot.number}: {seller} expected the {lot.curio.name} to fetch {unsold} at noon, or {resold} if resold.",
   ]
-  lines += indented_table(rows, [:left, :right, :right, :right, :right, :right, :right])
-  lines + ["  \"Owed\" is what older promises would take, less what would come back to {seller}."]
+  lines += indented_table(rows, [:left, :right, :right, :right, :right, :right, :right, :right])
+  lines + [
+    "  \"Owed\" is what older promises would take, less what would come back to {seller}.",
+    "  \"Doubt\" is there because {seller} counts only {appraisal.faith}% of coins that aren't in hand.",
+  ]
 }
 
 fn valuation_row(name: Str, bid: Str, figures: [Int], is_chosen: Bool) -> List<Text> {

@@ -3,8 +3,8 @@ import ./cast { Dealer }
 import ./chain { Bid, Chain, Coins, Percent }
 import ./valuation { bidder_gain }
 
-// A dealer always keeps some of the profit, and so never stops caring what a curio fetches.
-const top_share = 90
+// If this is much higher, bids pile up at the top. If it's lower, the player outbids too easily.
+const top_share = 70
 
 // The share that a dealer likes to promise, and how much of its purse it stakes on one curio.
 data Habit { share: Percent, stake: Percent }

@@ -13,7 +13,7 @@ test "each dealer has a style" {
 test "a dealer who is short of cash promises more" {
   expect offered(:marta, 50, 36) == (45, 60)
   expect offered(:marta, 0, 36) == (0, 70)
-  expect offered(:marta, 0, 1) == (0, 90)
+  expect offered(:marta, 0, 1) == (0, 70)
 }
 
 test "a dealer who can't gain enough doesn't bid" { expect offered(:fen, 200, 71) is none }

@@ -3,7 +3,7 @@
 //
 // `expected` is always the collector's price as the dealer expects it, before fame.
 import ./cast { Dealer }
-import ./chain { Bid, Chain, Coins, Payment, kept_by }
+import ./chain { Bid, Chain, Coins, Payment, Percent, kept_by }
 import ./collectors { with_fame }
 
 pub data Valuation {
@@ -13,7 +13,7 @@ pub data Valuation {
   at_noon: Int,     // This is the part of the collector's price that would end up with the dealer.
 }
 
-pub fn Valuation.worth(self) -> Int { @now + @at_noon }
+pub fn Valuation.total(self) -> Int { @now + @at_noon }
 
 fn noon_payments(take chain: Chain, expected: Coins) -> List<Payment> {
   chain.pay(with_fame(expected, chain.resales()))
@@ -39,8 +39,17 @@ pub fn value_unsold(chain: Chain, dealer: Dealer, expected: Coins) -> Int {
 
 // Returns how much better off the bidder is by winning than if the curio stays unsold.
 pub fn bidder_gain(chain: Chain, expected: Coins, bid: Bid) -> Int {
-  won = value_bid(chain, bid.bidder, expected, bid).worth() - bid.cash
+  won = value_bid(chain, bid.bidder, expected, bid).total() - bid.cash
   won - value_unsold(chain, bid.bidder, expected)
+}
+
+// How much of a coin at noon a seller counts. If sellers counted all of it, cash would be
+// pointless, and every auction would be won by promising nine tenths of the profit.
+table faith(seller: Dealer) -> Percent {
+  :marta => 70
+  :osip  => 80
+  :fen   => 90
+  :you   => 100
 }
 
 // A seller's view of an auction. It decides the sale, and is kept to be shown afterward.
@@ -48,6 +57,7 @@ pub data Appraisal {
   seller: Dealer,
   expected: Coins,
   resales: Size,
+  faith: Percent,
   keeping: Int,
   valuations: List<Valuation>,
 }
@@ -62,20 +72,29 @@ pub fn appraise(chain: Chain, expected: Coins, bids: [Bid]) -> Appraisal {
     seller,
     expected,
     resales: chain.resales(),
+    faith: faith(seller),
     keeping: value_unsold(chain, seller, expected),
     valuations: bids.map(bid => value_bid(copy chain, seller, expected, bid)),
   }
 }
 
+// Returns what the seller thinks coins at noon are worth now.
+pub fn Appraisal.discounted(self, at_noon: Int) -> Int { at_noon * @faith / 100 }
+
+pub fn Appraisal.worth(self, valuation: Valuation) -> Int {
+  claim result == valuation.now + valuation.at_noon * @faith / 100
+
+  valuation.now + @discounted(valuation.at_noon)
+}
+
 // Returns the bid to accept, or none if keeping the curio beats them all. The earlier bid wins a
 // tie.
 pub fn Appraisal.choice(self) -> Valuation? {
-  claim (result is none) == every other in @valuations { other.now + other.at_noon < @keeping }
+  claim (result is none) == every other in @valuations { @worth(other) < @keeping * @faith / 100 }
   claim if result is some(chosen) {
-    @valuations.has(chosen)
-      and every other in @valuations { other.now + other.at_noon <= chosen.now + chosen.at_noon }
+    @valuations.has(chosen) and every other in @valuations { @worth(other) <= @worth(chosen) }
   }
 
-  best = try @valuations.max_by(valuation => valuation.worth())
-  if best.worth() >= @keeping { best } else { none }
+  best = try @valuations.max_by(valuation => @worth(valuation))
+  if @worth(best) >= @discounted(@keeping) { best } else { none }
 }

@@ -20,8 +20,11 @@ test "a seller counts what older promises take, now and at noon" {
 test "a gloomy seller takes cash, a hopeful one takes a share, and a sure one keeps the curio" {
   bids = [all_cash, big_share]
   expect appraise(owing_marta(), 60, bids).choice()?.bid == all_cash
-  expect appraise(owing_marta(), 120, bids).choice()?.bid == big_share  // It ties with keeping.
-  expect appraise(owing_marta(), 200, bids).choice() is none
+  expect appraise(owing_marta(), 120, bids).choice()?.bid == big_share
+  expect appraise(owing_marta(), 200, [all_cash]).choice() is none
+
+  // It ties with keeping.
+  expect appraise(owing_marta(), 140, [all_cash]).choice()?.bid == all_cash
   expect appraise(owing_marta(), 60, []).choice() is none
 }
 
