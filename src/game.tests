@@ -1,4 +1,5 @@
 import ./chain { Percent }
+import ./morning { Outcome }
 import ./tactics { Bidder }
 
 // With this seed you sell the first lot, and Fen the second.
@@ -95,9 +96,40 @@ test "weighing terms and looking around are free" {
   expect game.reply("market").contains("vase:\n  Osip must give you 5% of anything over 30.")
 }
 
-type Step = bid(u8, Percent) | ask(Dealer, u8, Percent) | accept(Dealer) | pass
+test "the largest cash that can be typed can be weighed on any lot" {
+  var game = new_game()
+  while game.block is not none {
+    expect game.reply("weigh {Size.largest()} 100").contains("noon")
+    _ = game.reply("bid 100 100")
+    _ = game.reply("pass")
+  }
+}
 
-test "whatever the player does, the morning ends with a report that balances" (
+// The row that's marked has the greatest worth, and has the terms that went into the ledger.
+fn expect_reasons_match(edit game: Game, outcome: Outcome) {
+  rows = game.reply("why {outcome.lot.number}").lines().map(line => "{line}")
+  body = rows[2..rows.size - 3]
+  [chosen] = body.filter(row => row.ends_with("<- chosen")) else panic("one row is marked")
+  for row in body { expect last_number(row) <= last_number(chosen) }
+  if outcome.sale?.buyer is some(:dealer(bid)) {
+    expect chosen.starts_with("  {bid.bidder.subject}") and chosen.contains(" {terms(bid)} ")
+  } else {
+    expect chosen.starts_with("  Keep")
+  }
+}
+
+fn last_number(row: Str) -> Int {
+  row.words().filter_map(word => word.to_int()).last() else panic("a row has figures")
+}
+
+type Step =
+  | bid(u8, Percent)
+  | ask(Dealer, u8, Percent)
+  | accept(Dealer)
+  | weigh(Size, Percent)
+  | pass
+
+test "whatever the player does, the report balances and the sellers' reasons hold up" (
   seed: u64,
   steps: [Step; 40],
 ) {
@@ -107,6 +139,7 @@ test "whatever the player does, the morning ends with a report that balances" (
       :bid(cash, share) => "bid {cash} {share}"
       :ask(dealer, cash, share) => "ask {dealer.name} {cash} {share}"
       :accept(dealer) => "accept {dealer.name}"
+      :weigh(cash, share) => "weigh {cash} {share}"
       :pass => "pass"
     })
   }
@@ -118,5 +151,13 @@ test "whatever the player does, the morning ends with a report that balances" (
     [dawn, bought, sold, shares_in, shares_out, noon] =
       row.words().filter_map(word => word.to_int()) else panic("a row has six figures")
     expect dawn - bought + sold + shares_in - shares_out == noon
+  }
+
+  for outcome in copy game.morning.outcomes {
+    if outcome.seller == :you { continue }
+
+    belief = game.morning.collector(outcome.lot.curio).expected_by(outcome.seller, outcome.lot.hour)
+    expect outcome.appraisal?.expected == belief
+    expect_reasons_match(edit game, outcome)
   }
 }
