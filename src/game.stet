@@ -134,7 +134,9 @@ fn Game.announce_leader(edit self, auction: Auction) {
 fn Game.check_purse(self, lot: Lot, bid: Bid) {
   if @morning.market.can_bid(lot.curio, bid) { return }
   purse = coins(@morning.market.purse(bid.bidder))
-  fail Refusal { message: "{bid.bidder.subject} can only find {purse}. Try a larger share." }
+  fail Refusal {
+    message: "{bid.bidder.subject} can only find {purse}. Try less cash and more share.",
+  }
 }
 
 fn Game.bid(edit self, take block: Block, bid: Bid) {

@@ -15,27 +15,27 @@ test "the report traces a profit, a loss and a leftover" {
 
     The vase
       8:00 Marta sold it to Osip for 40 + 50%.
-        Marta got 40, kept it all.
+        Marta got 40 and kept it all.
       9:00 Osip sold it to you for 30 + 25%.
-        Osip got 30, kept it all (no profit, so no share).
+        Osip got 30 and kept it all (no profit, so no share).
       12:00 You sold it to Countess Orlova for 100.
         You got 100, paid Osip 17 (25% of 70 profit) and kept 83.
         Osip got 17, paid Marta 3 (50% of 7 profit) and kept 14.
-        Marta got 3, kept it all.
+        Marta got 3 and kept it all.
 
     The clock
       9:00 You sold it to Fen for 95 + 10%.
-        You got 95, kept it all.
+        You got 95 and kept it all.
       12:00 Fen sold it to Doctor Quill for 100.
-        Fen got 100, kept it all (10% of 5 profit rounds to 0).
+        Fen got 100 and kept it all (10% of 5 profit rounds to 0).
 
     The owl
       12:00 Osip sold it to Colonel Brandt for 100.
-        Osip got 100, kept it all.
+        Osip got 100 and kept it all.
 
     The globe
       12:00 Fen sold it to Captain Adeyemi for 100.
-        Fen got 100, kept it all.
+        Fen got 100 and kept it all.
 
     The purses
              At dawn  - Bought  + Sold  + Shares in  - Shares out  = At noon

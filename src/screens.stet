@@ -10,29 +10,29 @@ import ./wording { between, indented_table, payout, promises, terms }
 pub const introduction = """
   You, Marta, Osip and Fen each have a curio. Every hour all four go on the block.
   At noon each one's collector buys it from whoever has it, and pays {fame_bonus} extra for
-  every time it was resold. Each of you knows one collector's price, and the rest
-  is rumour. The fullest purse wins.
+  every time it changed hands. Each of you knows one collector's price, and the
+  rest is rumour. The fullest purse wins.
 
   A bid is cash plus a share: "bid 60 25" pays 60 now, and promises the seller 25%
-  of your profit on that curio. Older promises take their cut of that share in turn.
+  of your profit on that curio. Older promises take their cut of that in turn.
   Nothing is owed on a loss. Each cut is rounded down, and its payer keeps the
   leftover. Type help for the commands.
   """
 
 pub const help = """
   When a dealer is selling:
-    bid 60 25        offer 60 coins and 25% of your profit (or just: 60 25)
-    pass             let the others fight over it (or: p)
+    bid 60 25      offer 60 coins and 25% of your profit (or just: 60 25)
+    pass           let the others fight over it (or: p)
   When you're selling:
-    accept fen       sell on Fen's bid
-    ask fen 90 40    name your terms. Fen may agree, counter or, if insulted, walk off
-    keep             hold on to it for another hour
-  At any time:
-    weigh 60 25      work out what those terms would bring you, without offering them
-    market           see the rumours, the purses and every promise
-    why, why 3       see how the seller valued each bid on the last lot, or on lot 3
-    noon             pass on everything until the collectors come
-    quit             go home now
+    accept fen     sell on Fen's bid
+    ask fen 90 40  name your terms. Fen may agree, counter or walk off insulted
+    keep           hold on to it for another hour
+  On any lot:
+    weigh 60 25    work out what those terms would bring you, without using a try
+    market         see the rumours, the purses and every promise
+    why, why 3     see how the seller valued the bids on the last lot, or on lot 3
+    noon           pass on everything until the collectors come
+    quit           go home now
   """
 
 // Returns what the player knows of the noon price, after this many resales.

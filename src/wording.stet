@@ -39,13 +39,13 @@ pub fn payout(sale: Sale) -> List<Text> {
   for at, payment in reverse sale.payments {
     if payment.received == 0 { break }
 
-    fate = if payment.cut > 0 {
-      "paid {sale.payments[at - 1].dealer.object} {payment.cut} ({share_of(payment)}) and kept {payment.kept}"
+    got = "{payment.dealer.subject} got {payment.received}"
+    if payment.cut > 0 {
+      paid = "paid {sale.payments[at - 1].dealer.object} {payment.cut} ({share_of(payment)})"
+      lines.push("  {got}, {paid} and kept {payment.kept}.")
     } else {
-      "kept it all{excuse(payment)}"
+      lines.push("  {got} and kept it all{excuse(payment)}.")
     }
-
-    lines.push("  {payment.dealer.subject} got {payment.received}, {fate}.")
   }
 
   lines
