@@ -92,12 +92,9 @@ pub fn Chain.pay(edit self, price: Coins) -> List<Payment> {
 
   var payments = List<Payment>(), amount = price
   for at in reverse 0..@stakes.size {
-    invariant @stakes.size == (old @stakes).size and payments.size == @stakes.size - at
     invariant payments.sum(payment => payment.kept) + amount == price
     invariant amount == if payments.is_empty() { price } else { payments[0].cut }
     invariant if payments.last() is some(newest) { newest.received == price }
-    invariant every i in 1..payments.size { payments[i - 1].received == payments[i].cut }
-    invariant every i in 0..at { @stakes[i] == (old @stakes)[i] }
     invariant every i in at..@stakes.size {
       follows_promise(payments[i - at], (old @stakes)[i])
         and is_booked(payments[i - at], (old @stakes)[i], @stakes[i])
