@@ -1,5 +1,4 @@
 // The purses, the curios and the ledger. Coins only move here.
-import arrays
 import ./cast { Curio, Dealer }
 import ./chain { Bid, Chain, Coins, Payment, kept_by }
 
@@ -47,7 +46,8 @@ pub type Market { purses: [Coins; 4], chains: [Chain; 4], pub readonly sales: Li
 
 // `owners` has the first owner of each curio.
 pub fn Market.new(owners: [Dealer; 4]) -> Market {
-  Market { purses: [starting_purse; 4], chains: arrays.map(owners, owner => Chain(owner)) }
+  chains = [Chain(owners[0]), Chain(owners[1]), Chain(owners[2]), Chain(owners[3])]
+  Market { purses: [starting_purse; 4], chains }
 }
 
 pub fn Market.purse(self, dealer: Dealer) -> Coins { @purses[Int(dealer)] }
