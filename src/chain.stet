@@ -111,6 +111,9 @@ pub fn Chain.pay(edit self, price: Coins) -> List<Payment> {
 // Pays out the bid's cash, and then makes the bidder the owner, bound by the bid's promise.
 pub fn Chain.sell(edit self, bid: Bid) -> List<Payment> {
   claim result.sum(payment => payment.kept) == bid.cash
+  claim result.size == (old @stakes).size
+  claim every at, payment in result { follows_promise(payment, (old @stakes)[at]) }
+  claim every at, payment in result { is_booked(payment, (old @stakes)[at], @stakes[at]) }
   claim @stakes.size == (old @stakes).size + 1
   claim @stakes.last() is some(stake)
     and stake.dealer == bid.bidder

@@ -1,6 +1,6 @@
 // The purses, the curios and the ledger. Coins only move here.
 import ./cast { Curio, Dealer }
-import ./chain { Bid, Chain, Coins, Payment, kept_by }
+import ./chain { Bid, Chain, Coins, Payment, follows_promise }
 
 pub const starting_purse = 150
 
@@ -31,6 +31,11 @@ pub fn Sale.paid_by_collector(self) -> Coins {
 
 spec fn takings(payments: [Payment], dealer: Dealer) -> Int {
   payments.sum(payment => if payment.dealer == dealer { payment.kept } else { 0 })
+}
+
+spec fn honours(payments: [Payment], chain: Chain) -> Bool {
+  payments.size == chain.stakes.size
+    and every at, payment in payments { follows_promise(payment, chain.stakes[at]) }
 }
 
 pub type Market { purses: [Coins; 4], chains: [Chain; 4], pub readonly sales: List<Sale> = [] }
@@ -66,6 +71,7 @@ pub fn Market.can_bid(self, curio: Curio, bid: Bid) -> Bool {
 pub fn Market.sell(edit self, hour: Hour, curio: Curio, bid: Bid) -> Sale {
   require @can_bid(curio, bid) and not @is_collected(curio)
   claim @sales == old @sales + [result] and result.buyer == :dealer(bid)
+  claim honours(result.payments, (old @chains)[Int(curio)])
   claim @chain(curio).owner() == bid.bidder
 
   payments = @chains[Int(curio)].sell(bid)
@@ -79,6 +85,7 @@ pub fn Market.sell(edit self, hour: Hour, curio: Curio, bid: Bid) -> Sale {
 pub fn Market.sell_to_collector(edit self, curio: Curio, price: Coins) -> Sale {
   require not @is_collected(curio)
   claim @sales == old @sales + [result] and result.buyer == :collector(price)
+  claim honours(result.payments, (old @chains)[Int(curio)])
 
   payments = @chains[Int(curio)].pay(price)
   credit(edit @purses, payments)
