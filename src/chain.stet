@@ -66,8 +66,43 @@ fn Stake.receive(edit self, amount: Coins) -> Payment {
 pub type Chain { pub readonly stakes: List<Stake> }
   // The first owner has promised nothing, so no coin falls off the end.
   claim @stakes.size > 0 and @stakes[0].share == 0
+  // No seller is short of the cash that it sold for, or of anything that its buyer passed on.
+  claim every at in 1..@stakes.size {
+    @stakes[at - 1].received >= @stakes[at].cost + @stakes[at].passed_on
+  }
+
+// The rule for a whole price: the owner gets it, and each older stake gets the next one's cut.
+pub spec fn goes_down(payments: [Payment], price: Int) -> Bool {
+  payments.size > 0
+    and payments[payments.size - 1].received == price
+    and every at in 1..payments.size { payments[at - 1].received == payments[at].cut }
+}
+
+// The price went down the whole of `before`, each stake kept its promise, and `after` carries
+// every stake's terms and accounts forward.
+pub spec fn honours(payments: [Payment], price: Int, before: Chain, after: Chain) -> Bool {
+  payments.size == before.stakes.size <= after.stakes.size
+    and goes_down(payments, price)
+    and every at, payment in payments {
+      follows_promise(payment, before.stakes[at])
+        and is_booked(payment, before.stakes[at], after.stakes[at])
+    }
+}
+
+// The newest stake has the bid's terms, and nothing in its accounts.
+pub spec fn is_bound_by(chain: Chain, bid: Bid) -> Bool {
+  chain.stakes.last() is some(stake)
+    and stake.dealer == bid.bidder
+    and stake.cost == bid.cash
+    and stake.share == bid.share
+    and stake.received == 0
+    and stake.passed_on == 0
+}
 
 pub fn Chain.new(first_owner: Dealer) -> Chain {
+  claim result.stakes.size == 1
+  claim is_bound_by(result, Bid { bidder: first_owner, cash: 0, share: 0 })
+
   Chain { stakes: [Stake { dealer: first_owner, cost: 0, share: 0 }] }
 }
 
@@ -79,11 +114,7 @@ pub fn Chain.resales(self) -> Size { @stakes.size - 1 }
 // in the order of the stakes.
 pub fn Chain.pay(edit self, price: Coins) -> List<Payment> {
   claim result.sum(payment => payment.kept) == price
-  claim result.size == @stakes.size == (old @stakes).size
-  claim result[result.size - 1].received == price
-  claim every at in 1..result.size { result[at - 1].received == result[at].cut }
-  claim every at, payment in result { follows_promise(payment, (old @stakes)[at]) }
-  claim every at, payment in result { is_booked(payment, (old @stakes)[at], @stakes[at]) }
+  claim honours(result, price, old self, self) and @stakes.size == (old @stakes).size
 
   // No share is owed on a loss.
   claim every at, stake in @stakes {
@@ -111,15 +142,8 @@ pub fn Chain.pay(edit self, price: Coins) -> List<Payment> {
 // Pays out the bid's cash, and then makes the bidder the owner, bound by the bid's promise.
 pub fn Chain.sell(edit self, bid: Bid) -> List<Payment> {
   claim result.sum(payment => payment.kept) == bid.cash
-  claim result.size == (old @stakes).size
-  claim every at, payment in result { follows_promise(payment, (old @stakes)[at]) }
-  claim every at, payment in result { is_booked(payment, (old @stakes)[at], @stakes[at]) }
-  claim @stakes.size == (old @stakes).size + 1
-  claim @stakes.last() is some(stake)
-    and stake.dealer == bid.bidder
-    and stake.cost == bid.cash
-    and stake.share == bid.share
-    and stake.received == 0
+  claim honours(result, bid.cash, old self, self)
+  claim @stakes.size == (old @stakes).size + 1 and is_bound_by(self, bid)
 
   payments = @pay(bid.cash)
   @stakes.push(Stake { dealer: bid.bidder, cost: bid.cash, share: bid.share })

@@ -1,6 +1,6 @@
 // The purses, the curios and the ledger. Coins only move here.
 import ./cast { Curio, Dealer }
-import ./chain { Bid, Chain, Coins, Payment, follows_promise }
+import ./chain { Bid, Chain, Coins, Payment, goes_down, honours, is_bound_by }
 
 pub const starting_purse = 150
 
@@ -33,14 +33,11 @@ spec fn takings(payments: [Payment], dealer: Dealer) -> Int {
   payments.sum(payment => if payment.dealer == dealer { payment.kept } else { 0 })
 }
 
-spec fn honours(payments: [Payment], chain: Chain) -> Bool {
-  payments.size == chain.stakes.size
-    and every at, payment in payments { follows_promise(payment, chain.stakes[at]) }
-}
-
 pub type Market { purses: [Coins; 4], chains: [Chain; 4], pub readonly sales: List<Sale> = [] }
   // The payments from each sale add up to its price.
   claim every sale in @sales { sale.payments.sum(payment => payment.kept) == sale.price() }
+  // Each price reached the seller, and each cut reached the owner before.
+  claim every sale in @sales { goes_down(sale.payments, sale.price()) }
   // The ledger explains every coin in every purse.
   claim every dealer: Dealer {
     @purses[Int(dealer)]
@@ -51,6 +48,9 @@ pub type Market { purses: [Coins; 4], chains: [Chain; 4], pub readonly sales: Li
 
 // `owners` has the first owner of each curio.
 pub fn Market.new(owners: [Dealer; 4]) -> Market {
+  claim result.sales.is_empty()
+  claim every curio: Curio { result.chain(curio) == Chain(owners[Int(curio)]) }
+
   chains = [Chain(owners[0]), Chain(owners[1]), Chain(owners[2]), Chain(owners[3])]
   Market { purses: [starting_purse; 4], chains }
 }
@@ -71,8 +71,13 @@ pub fn Market.can_bid(self, curio: Curio, bid: Bid) -> Bool {
 pub fn Market.sell(edit self, hour: Hour, curio: Curio, bid: Bid) -> Sale {
   require @can_bid(curio, bid) and not @is_collected(curio)
   claim @sales == old @sales + [result] and result.buyer == :dealer(bid)
-  claim honours(result.payments, (old @chains)[Int(curio)])
-  claim @chain(curio).owner() == bid.bidder
+  claim result.hour == hour and result.curio == curio
+  claim honours(result.payments, bid.cash, (old self).chain(curio), @chain(curio))
+  claim @chain(curio).owner() == bid.bidder and is_bound_by(@chain(curio), bid)
+  claim @chain(curio).resales() == (old self).chain(curio).resales() + 1
+  claim every other: Curio {
+    if other != curio { @chain(other) == (old self).chain(other) }
+  }
 
   payments = @chains[Int(curio)].sell(bid)
   @purses[Int(bid.bidder)] -= bid.cash
@@ -85,7 +90,12 @@ pub fn Market.sell(edit self, hour: Hour, curio: Curio, bid: Bid) -> Sale {
 pub fn Market.sell_to_collector(edit self, curio: Curio, price: Coins) -> Sale {
   require not @is_collected(curio)
   claim @sales == old @sales + [result] and result.buyer == :collector(price)
-  claim honours(result.payments, (old @chains)[Int(curio)])
+  claim result.hour == noon and result.curio == curio
+  claim honours(result.payments, price, (old self).chain(curio), @chain(curio))
+  claim @chain(curio).resales() == (old self).chain(curio).resales()
+  claim every other: Curio {
+    if other != curio { @chain(other) == (old self).chain(other) }
+  }
 
   payments = @chains[Int(curio)].pay(price)
   credit(edit @purses, payments)
