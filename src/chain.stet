@@ -89,12 +89,14 @@ pub spec fn honours(payments: [Payment], price: Int, before: Chain, after: Chain
     }
 }
 
+pub spec fn has_terms(stake: Stake, bid: Bid) -> Bool {
+  stake.dealer == bid.bidder and stake.cost == bid.cash and stake.share == bid.share
+}
+
 // The newest stake has the bid's terms, and nothing in its accounts.
 pub spec fn is_bound_by(chain: Chain, bid: Bid) -> Bool {
   chain.stakes.last() is some(stake)
-    and stake.dealer == bid.bidder
-    and stake.cost == bid.cash
-    and stake.share == bid.share
+    and has_terms(stake, bid)
     and stake.received == 0
     and stake.passed_on == 0
 }

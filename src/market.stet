@@ -1,6 +1,6 @@
 // The purses, the curios and the ledger. Coins only move here.
 import ./cast { Curio, Dealer }
-import ./chain { Bid, Chain, Coins, Payment, goes_down, honours, is_bound_by }
+import ./chain { Bid, Chain, Coins, Payment, goes_down, has_terms, honours, is_bound_by }
 
 pub const starting_purse = 150
 
@@ -33,11 +33,30 @@ spec fn takings(payments: [Payment], dealer: Dealer) -> Int {
   payments.sum(payment => if payment.dealer == dealer { payment.kept } else { 0 })
 }
 
+// The bids that have won a curio, oldest first.
+spec fn winning_bids(sales: [Sale], curio: Curio) -> [Bid] {
+  sales.flat_map(sale => if sale.curio == curio and sale.buyer is :dealer(bid) {
+    [bid]
+  } else {
+    []
+  })
+}
+
+// After the first owner's, the chain has a stake on the terms of each bid, and no others.
+spec fn has_promises(chain: Chain, bids: [Bid]) -> Bool {
+  chain.stakes.size == bids.size + 1
+    and every at, bid in bids { has_terms(chain.stakes[at + 1], bid) }
+}
+
 pub type Market { purses: [Coins; 4], chains: [Chain; 4], pub readonly sales: List<Sale> = [] }
   // The payments from each sale add up to its price.
   claim every sale in @sales { sale.payments.sum(payment => payment.kept) == sale.price() }
   // Each price reached the seller, and each cut reached the owner before.
   claim every sale in @sales { goes_down(sale.payments, sale.price()) }
+  // The promises on a curio are just those in the ledger, so none is dropped or changed.
+  claim every curio: Curio {
+    has_promises(@chains[Int(curio)], winning_bids(@sales, curio))
+  }
   // The ledger explains every coin in every purse.
   claim every dealer: Dealer {
     @purses[Int(dealer)]
