@@ -101,6 +101,48 @@ pub spec fn is_bound_by(chain: Chain, bid: Bid) -> Bool {
     and stake.passed_on == 0
 }
 
+// The rule for a cut again, for a stake that has had `earlier` coins more than its accounts show.
+pub spec fn cut_of(stake: Stake, earlier: Int, amount: Int) -> Int {
+  ahead = stake.received + earlier - stake.cost
+  (max(ahead + amount, 0) - max(ahead, 0)) * stake.share / 100
+}
+
+// What the promises leave a dealer of `amount`, over all of its stakes, if the newest stake is
+// paid `earlier` and then `amount`.
+pub spec fn due_to(dealer: Dealer, stakes: [Stake], earlier: Int, amount: Int) -> Int {
+  newest = stakes.last() else return 0
+  cut = cut_of(newest, earlier, amount)
+  from_older = due_to(dealer, stakes[..stakes.size - 1], cut_of(newest, 0, earlier), cut)
+  if newest.dealer == dealer { from_older + amount - cut } else { from_older }
+}
+
+// Payments that honour a chain give a dealer its due, and leave it due the right part of a later
+// price. This goes by induction over the oldest `count` stakes.
+pub proof fn pays_what_is_due(
+  payments: [Payment],
+  price: Int,
+  before: Chain,
+  after: Chain,
+  dealer: Dealer,
+  later: Int,
+  count: Int,
+) {
+  require honours(payments, price, before, after) and 1 <= count <= payments.size
+  decreases count
+  claim takings(payments[..count], dealer)
+    == due_to(dealer, before.stakes[..count], 0, payments[count - 1].received)
+  claim due_to(dealer, after.stakes[..count], 0, later)
+    == due_to(dealer, before.stakes[..count], payments[count - 1].received, later)
+
+  at = count - 1
+  prove payments[at].cut == cut_of(before.stakes[at], 0, payments[at].received)
+  prove cut_of(after.stakes[at], 0, later)
+    == cut_of(before.stakes[at], payments[at].received, later)
+  if at > 0 {
+    pays_what_is_due(payments, price, before, after, dealer, cut_of(after.stakes[at], 0, later), at)
+  }
+}
+
 pub fn Chain.new(first_owner: Dealer) -> Chain {
   claim result.stakes.size == 1
   claim is_bound_by(result, Bid { bidder: first_owner, cash: 0, share: 0 })
@@ -117,6 +159,11 @@ pub fn Chain.resales(self) -> Size { @stakes.size - 1 }
 pub fn Chain.pay(edit self, price: Coins) -> List<Payment> {
   claim result.sum(payment => payment.kept) == price
   claim honours(result, price, old self, self) and @stakes.size == (old @stakes).size
+  claim every dealer: Dealer {
+    takings(result, dealer) == due_to(dealer, old @stakes, 0, price)
+  } by {
+    pays_what_is_due(result, price, old self, self, dealer, 0, result.size)
+  }
 
   // No share is owed on a loss.
   claim every at, stake in @stakes {
@@ -146,12 +193,21 @@ pub fn Chain.sell(edit self, bid: Bid) -> List<Payment> {
   claim result.sum(payment => payment.kept) == bid.cash
   claim honours(result, bid.cash, old self, self)
   claim @stakes.size == (old @stakes).size + 1 and is_bound_by(self, bid)
+  claim every dealer: Dealer {
+    takings(result, dealer) == due_to(dealer, old @stakes, 0, bid.cash)
+  }
 
   payments = @pay(bid.cash)
   @stakes.push(Stake { dealer: bid.bidder, cost: bid.cash, share: bid.share })
   payments
 }
 
+pub spec fn takings(payments: [Payment], dealer: Dealer) -> Int {
+  payments.sum(payment => if payment.dealer == dealer { payment.kept } else { 0 })
+}
+
 pub fn kept_by(payments: [Payment], dealer: Dealer) -> Int {
+  claim result == takings(payments, dealer)
+
   payments.sum(payment => if payment.dealer == dealer { payment.kept } else { 0 })
 }

@@ -1,6 +1,6 @@
 // The purses, the curios and the ledger. Coins only move here.
 import ./cast { Curio, Dealer }
-import ./chain { Bid, Chain, Coins, Payment, goes_down, has_terms, honours, is_bound_by }
+import ./chain { Bid, Chain, Coins, Payment, goes_down, has_terms, honours, is_bound_by, takings }
 
 pub const starting_purse = 150
 
@@ -27,10 +27,6 @@ pub fn Sale.paid_by(self, dealer: Dealer) -> Coins {
 
 pub fn Sale.paid_by_collector(self) -> Coins {
   if @buyer is :collector(price) { price } else { 0 }
-}
-
-spec fn takings(payments: [Payment], dealer: Dealer) -> Int {
-  payments.sum(payment => if payment.dealer == dealer { payment.kept } else { 0 })
 }
 
 // The bids that have won a curio, oldest first.

@@ -3,7 +3,7 @@
 //
 // `expected` is always the collector's price as the dealer expects it, before fame.
 import ./cast { Dealer }
-import ./chain { Bid, Chain, Coins, Payment, Percent, kept_by }
+import ./chain { Bid, Chain, Coins, Payment, Percent, due_to, kept_by, pays_what_is_due, takings }
 import ./collectors { with_fame }
 
 pub data Valuation {
@@ -15,15 +15,54 @@ pub data Valuation {
 
 pub fn Valuation.total(self) -> Int { @now + @at_noon }
 
+// What a collector pays, by the rules of the game.
+pub spec fn noon_price(expected: Int, resales: Int) -> Int { expected + 20 * resales }
+
+// Each figure is what the promises would leave the dealer, if the bid won and the bidder kept the
+// curio until noon.
+pub spec fn is_true_value(
+  valuation: Valuation,
+  chain: Chain,
+  dealer: Dealer,
+  expected: Int,
+) -> Bool {
+  bid = valuation.bid
+  price = noon_price(expected, chain.stakes.size)
+  promised = max(price - bid.cash, 0) * bid.share / 100
+  as_buyer = if dealer == bid.bidder { price - promised } else { 0 }
+  valuation.now == due_to(dealer, chain.stakes, 0, bid.cash)
+    and valuation.promised == promised
+    and valuation.at_noon == as_buyer + due_to(dealer, chain.stakes, bid.cash, promised)
+}
+
+// What the promises leave the dealer if the curio stays where it is until noon.
+pub spec fn due_if_unsold(chain: Chain, dealer: Dealer, expected: Int) -> Int {
+  due_to(dealer, chain.stakes, 0, noon_price(expected, chain.stakes.size - 1))
+}
+
 fn noon_payments(take chain: Chain, expected: Coins) -> List<Payment> {
+  claim every dealer: Dealer {
+    takings(result, dealer) == due_if_unsold(old chain, dealer, expected)
+  }
+
   chain.pay(with_fame(expected, chain.resales()))
 }
 
 pub fn value_bid(take chain: Chain, dealer: Dealer, expected: Coins, bid: Bid) -> Valuation {
-  claim result.bid == bid
+  claim result.bid == bid and is_true_value(result, old chain, dealer, expected)
 
   now = chain.sell(bid)
+  spec sold = chain
   later = noon_payments(chain, expected)
+  proof pays_what_is_due(
+    now,
+    bid.cash,
+    old chain,
+    sold,
+    dealer,
+    later[later.size - 1].cut,
+    now.size,
+  )
   Valuation {
     bid,
     now: kept_by(now, dealer),
@@ -34,6 +73,8 @@ pub fn value_bid(take chain: Chain, dealer: Dealer, expected: Coins, bid: Bid) -
 
 // Returns what the dealer gets if the curio stays where it is until noon.
 pub fn value_unsold(chain: Chain, dealer: Dealer, expected: Coins) -> Int {
+  claim result == due_if_unsold(chain, dealer, expected)
+
   kept_by(noon_payments(chain, expected), dealer)
 }
 
@@ -62,10 +103,21 @@ pub data Appraisal {
   valuations: List<Valuation>,
 }
 
+// The appraisal is the owner's, it overlooks no bid, and every figure counts the whole chain.
+pub spec fn weighs(appraisal: Appraisal, chain: Chain, expected: Int, bids: [Bid]) -> Bool {
+  appraisal.seller == chain.owner()
+    and appraisal.expected == expected
+    and appraisal.resales == chain.stakes.size - 1
+    and appraisal.faith == faith(appraisal.seller)
+    and appraisal.keeping == due_if_unsold(chain, appraisal.seller, expected)
+    and appraisal.valuations.size == bids.size
+    and every at, valuation in appraisal.valuations {
+      valuation.bid == bids[at] and is_true_value(valuation, chain, appraisal.seller, expected)
+    }
+}
+
 pub fn appraise(chain: Chain, expected: Coins, bids: [Bid]) -> Appraisal {
-  // No bid is overlooked.
-  claim result.valuations.size == bids.size
-  claim every at, bid in bids { result.valuations[at].bid == bid }
+  claim weighs(result, chain, expected, bids)
 
   seller = chain.owner()
   Appraisal {

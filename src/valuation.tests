@@ -46,3 +46,9 @@ test "an older stake of the dealer's own counts, whether buying or selling" {
   // Of her profit of 20 she owes Osip 10, and he owes her 5 of that.
   expect value_bid(chain, :marta, 120, all_cash).now == 115
 }
+
+test "each seller has its own faith in coins that come at noon" {
+  (seller, percent) = each((Dealer.marta, 70), (Dealer.osip, 80), (Dealer.fen, 90))
+  appraisal = appraise(Chain(seller), 80, [Bid { bidder: :you, cash: 0, share: 100 }])
+  expect appraisal.worth(appraisal.valuations[0]) == percent
+}
