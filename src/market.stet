@@ -90,6 +90,11 @@ pub fn Market.sell(edit self, hour: Hour, curio: Curio, bid: Bid) -> Sale {
   claim honours(result.payments, bid.cash, (old self).chain(curio), @chain(curio))
   claim @chain(curio).owner() == bid.bidder and is_bound_by(@chain(curio), bid)
   claim @chain(curio).resales() == (old self).chain(curio).resales() + 1
+  claim every dealer: Dealer {
+    @purse(dealer)
+      == (old self).purse(dealer) + takings(result.payments, dealer) - result.paid_by(dealer)
+  }
+
   claim every other: Curio {
     if other != curio { @chain(other) == (old self).chain(other) }
   }
@@ -108,6 +113,10 @@ pub fn Market.sell_to_collector(edit self, curio: Curio, price: Coins) -> Sale {
   claim result.hour == noon and result.curio == curio
   claim honours(result.payments, price, (old self).chain(curio), @chain(curio))
   claim @chain(curio).resales() == (old self).chain(curio).resales()
+  claim every dealer: Dealer {
+    @purse(dealer) == (old self).purse(dealer) + takings(result.payments, dealer)
+  }
+
   claim every other: Curio {
     if other != curio { @chain(other) == (old self).chain(other) }
   }

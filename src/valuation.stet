@@ -2,9 +2,10 @@
 // chain, and then the collector's visit, so it counts every promise that the dealer owes or holds.
 //
 // `expected` is always the collector's price as the dealer expects it, before fame.
-import ./cast { Dealer }
+import ./cast { Curio, Dealer }
 import ./chain { Bid, Chain, Coins, Payment, Percent, due_to, kept_by, pays_what_is_due, takings }
 import ./collectors { with_fame }
+import ./market { Hour, Market }
 
 pub data Valuation {
   bid: Bid,
@@ -69,6 +70,28 @@ pub fn value_bid(take chain: Chain, dealer: Dealer, expected: Coins, bid: Bid) -
     promised: later[later.size - 1].cut,
     at_noon: kept_by(later, dealer),
   }
+}
+
+// Nobody who guesses the price right is misled by a valuation: once the market has made the sale
+// and the collector has come, each purse has gained just what was valued. This is only a proof.
+pub fn pays_as_valued(
+  take market: Market,
+  hour: Hour,
+  curio: Curio,
+  bid: Bid,
+  price: Coins,
+  dealer: Dealer,
+) -> Bool {
+  claim result
+
+  if not market.can_bid(curio, bid) or market.is_collected(curio) { return true }
+  valuation = value_bid(copy market.chain(curio), dealer, price, bid)
+  before = market.purse(dealer)
+  sale = market.sell(hour, curio, bid)
+  gained_now = market.purse(dealer) - before + sale.paid_by(dealer)
+  before_noon = market.purse(dealer)
+  _ = market.sell_to_collector(curio, with_fame(price, market.chain(curio).resales()))
+  gained_now == valuation.now and market.purse(dealer) - before_noon == valuation.at_noon
 }
 
 // Returns what the dealer gets if the curio stays where it is until noon.
@@ -145,6 +168,10 @@ pub fn Appraisal.choice(self) -> Valuation? {
   claim (result is none) == every other in @valuations { @worth(other) < @keeping * @faith / 100 }
   claim if result is some(chosen) {
     @valuations.has(chosen) and every other in @valuations { @worth(other) <= @worth(chosen) }
+  }
+
+  claim if result is some(chosen) and @valuations.find(chosen) is some(place) {
+    every earlier in @valuations[..place] { @worth(earlier) < @worth(chosen) }
   }
 
   best = try @valuations.max_by(valuation => @worth(valuation))
