@@ -15,13 +15,29 @@ pub data Span { low: Coins, high: Coins }
 // What everyone hears in one hour, and how far up that span each dealer's hunch lies.
 type Rumour { span: Span, hunches: List<Percent> }
 
+// A rumour holds the price. It starts as 60 to 220, and narrows by 40 coins an hour.
+spec fn is_true_after(span: Span, hours: Int, price: Int) -> Bool {
+  60 <= span.low <= price <= span.high <= 220
+    and span.high - span.low == 160 - 40 * hours
+    and span.low % 10 == 0
+}
+
 // The price is private, so that other modules have to say who is asking, and when.
 pub type Collector { price: Coins, pub readonly friend: Dealer, rumours: List<Rumour> }
+  claim @rumours.size == 5 and @price % 10 == 0
+  claim every hours, rumour in @rumours {
+    is_true_after(rumour.span, hours, @price) and rumour.hunches.size == 4
+  }
 
 pub fn Collector.new(friend: Dealer, edit rng: Rng) -> Collector {
+  claim result.friend == friend
+
   price = tens_between(widest.low, widest.high, edit rng)
   var span = widest, rumours = List<Rumour>()
   for hour in opening..=noon {
+    invariant rumours.size == hour - opening
+    invariant is_true_after(span, max(rumours.size - 1, 0), price)
+
     if hour > opening { span = narrowed(span, price, edit rng) }
     rumours.push(Rumour { span, hunches: Dealer.all.map(_ => rng.between(25, 75)) })
   }
@@ -35,13 +51,20 @@ fn tens_between(low: Int, high: Int, edit rng: Rng) -> Coins {
 
 // Returns a narrower span inside this one, which still holds the price.
 fn narrowed(span: Span, price: Coins, edit rng: Rng) -> Span {
+  proved require span.low % 10 == 0 and span.high % 10 == 0 and price % 10 == 0
+  claim span.low <= result.low <= price <= result.high <= span.high
+
   width = span.high - span.low - narrowing_per_hour
   low = tens_between(max(span.low, price - width), min(price, span.high - width), edit rng)
   Span { low, high: low + width }
 }
 
 // Returns what the whole market knows of the price. By noon, that's the price itself.
-pub fn Collector.rumour(self, hour: Hour) -> Span { @rumours[hour - opening].span }
+fn Collector.rumour(self, hour: Hour) -> Span {
+  claim is_true_after(result, hour - 8, @price)
+
+  @rumours[hour - opening].span
+}
 
 pub fn Collector.known_to(self, dealer: Dealer, hour: Hour) -> Span {
   if dealer == @friend { Span { low: @price, high: @price } } else { @rumour(hour) }
@@ -51,16 +74,28 @@ pub fn Collector.known_to(self, dealer: Dealer, hour: Hour) -> Span {
 // price is, so a valuation that's shown doesn't give away who is the friend.
 pub fn Collector.expected_by(self, dealer: Dealer, hour: Hour) -> Coins {
   claim if dealer == @friend { result == @price }
+  claim @rumour(hour).low <= result <= @rumour(hour).high and result % 10 == 0
 
   span = @known_to(dealer, hour)
   above = (span.high - span.low) * @rumours[hour - opening].hunches[Int(dealer)] / 100
   span.low + (above + 5) / 10 * 10
 }
 
+// The dealer knows neither collector, and this hour has the same rumour and hunch about both.
+pub spec fn sounds_alike(a: Collector, b: Collector, dealer: Dealer, hour: Hour) -> Bool {
+  dealer != a.friend
+    and dealer != b.friend
+    and a.rumours[hour - opening].span == b.rumours[hour - opening].span
+    and a.rumours[hour - opening].hunches[Int(dealer)]
+      == b.rumours[hour - opening].hunches[Int(dealer)]
+}
+
+// Neither the price, a later rumour nor anyone else's hunch makes a difference to a stranger.
 pub proof fn strangers_go_by_rumour(a: Collector, b: Collector, dealer: Dealer, hour: Hour) {
-  require a.rumours == b.rumours and dealer != a.friend and dealer != b.friend
+  require sounds_alike(a, b, dealer, hour)
 
   claim a.expected_by(dealer, hour) == b.expected_by(dealer, hour)
+  claim a.known_to(dealer, hour) == b.known_to(dealer, hour)
 }
 
 pub fn with_fame(price: Coins, resales: Size) -> Coins { price + fame_bonus * resales }
