@@ -2,7 +2,7 @@
 import ./cast { Dealer }
 import ./chain { Bid, Chain, Coins }
 import ./tactics { Bidder }
-import ./valuation { Appraisal, appraise, bidder_gain }
+import ./valuation { Appraisal, appraise, bidder_gain, weighs }
 
 // The gain that a rival holds out for in its first bid, and each time that it gives ground.
 const margins: List<Coins> = [40, 30, 21, 13, 6]
@@ -19,9 +19,45 @@ pub type Auction {
   rivals: List<Rival>,
   pub readonly bids: List<Bid> = [],  // These are each dealer's latest, oldest first.
 }
+  // Nobody has two bids in.
+  claim every bid in @bids { @bid_of(bid.bidder) == bid }
+  claim every rival in @rivals { rival.bidder.dealer != :you }
+  // A computer dealer's bid is worked out from its own purse and its own expectation.
+  claim every bid in @bids {
+    bid.bidder == :you or any rival in @rivals { is_offer(bid, rival.bidder, @chain) }
+  }
+
+spec fn is_offer(bid: Bid, bidder: Bidder, chain: Chain) -> Bool {
+  bid.bidder == bidder.dealer and bid.cash <= bidder.purse and any margin in margins {
+    bidder.offer(chain, margin) returns _ and bidder.offer(chain, margin) == bid
+  }
+}
+
+pub spec fn Auction.is_for(self, chain: Chain, seller_expects: Coins) -> Bool {
+  @chain == chain and @seller_expects == seller_expects
+}
+
+pub spec fn Auction.bidders(self) -> [Bidder] { @rivals.map(rival => rival.bidder) }
+
+// Rivals may have left, but the curio is the same, and nobody has learned anything.
+pub spec fn Auction.continues(self, earlier: Auction) -> Bool {
+  @is_for(earlier.chain, earlier.seller_expects)
+    and every bidder in @bidders() { earlier.bidders().has(bidder) }
+}
+
+// Everyone who had a bid in still has one, and the player's is as it was.
+pub spec fn Auction.keeps_bids_of(self, earlier: Auction) -> Bool {
+  @bid_of(:you) == earlier.bid_of(:you) and every dealer: Dealer {
+    earlier.bid_of(dealer) is none or @bid_of(dealer) is not none
+  }
+}
 
 // Returns an auction in which the rivals have made their opening bids.
 pub fn Auction.new(chain: Chain, seller_expects: Coins, rivals: [Bidder]) -> Auction {
+  proved require every bidder in rivals { bidder.dealer != :you }
+  claim result.is_for(chain, seller_expects) and result.bidders() == rivals
+  claim result.bid_of(:you) is none
+
   var auction = Auction { chain, seller_expects, rivals: rivals.map(bidder => Rival { bidder }) }
   while auction.bids.is_empty() and auction.call_for_raises() {}
   auction
@@ -29,7 +65,11 @@ pub fn Auction.new(chain: Chain, seller_expects: Coins, rivals: [Bidder]) -> Auc
 
 pub fn Auction.seller(self) -> Dealer { @chain.owner() }
 
-pub fn Auction.appraisal(self) -> Appraisal { appraise(@chain, @seller_expects, @bids) }
+pub fn Auction.appraisal(self) -> Appraisal {
+  claim weighs(result, @chain, @seller_expects, @bids)
+
+  appraise(@chain, @seller_expects, @bids)
+}
 
 // Returns the dealer whose bid a computer seller would accept now.
 pub fn Auction.leader(self) -> Dealer? { @appraisal().choice()?.bid.bidder }
@@ -44,6 +84,12 @@ pub fn Auction.has_rival(self, dealer: Dealer) -> Bool {
 
 // Replaces the bidder's earlier bid. A bid that's repeated keeps its place.
 pub fn Auction.place(edit self, bid: Bid) {
+  proved require bid.bidder == :you or any rival in @rivals { is_offer(bid, rival.bidder, @chain) }
+  claim @bid_of(bid.bidder) == bid and @continues(old self)
+  claim every other: Dealer {
+    if other != bid.bidder { @bid_of(other) == (old self).bid_of(other) }
+  }
+
   if @bids.has(bid) { return }
   @bids.retain(other => other.bidder != bid.bidder)
   @bids.push(bid)
@@ -51,6 +97,8 @@ pub fn Auction.place(edit self, bid: Bid) {
 
 // Returns false if the rival has no ground left to give.
 fn Auction.give_ground(edit self, seat: Size) -> Bool {
+  claim @continues(old self) and @keeps_bids_of(old self) and @bidders() == (old self).bidders()
+
   margin = margins.get(@rivals[seat].rounds) else return false
   @rivals[seat].rounds += 1
   if @rivals[seat].bidder.offer(@chain, margin) is some(bid) { @place(bid) }
@@ -59,6 +107,8 @@ fn Auction.give_ground(edit self, seat: Size) -> Bool {
 
 // Has each rival who is behind give ground once. Returns false if none of them could.
 fn Auction.call_for_raises(edit self) -> Bool {
+  claim @continues(old self) and @keeps_bids_of(old self) and @bidders() == (old self).bidders()
+
   var any_moved = false
   for seat in 0..@rivals.size {
     if @leader() != @rivals[seat].bidder.dealer and @give_ground(seat) { any_moved = true }
@@ -69,15 +119,21 @@ fn Auction.call_for_raises(edit self) -> Bool {
 
 // Lets the rivals raise until the player is no longer in front, or they give up.
 pub fn Auction.answer_player(edit self) {
+  claim @continues(old self) and @keeps_bids_of(old self)
+
   while @leader() == :you and @call_for_raises() {}
 }
 
 // Lets the rivals raise until none who is behind will go further.
 pub fn Auction.bid_out(edit self) {
+  claim @continues(old self) and @keeps_bids_of(old self)
+
   while @call_for_raises() {}
 }
 
 fn Auction.would_lead(self, bid: Bid) -> Bool {
+  proved require bid.bidder == :you
+
   var trial = copy self
   trial.place(bid)
   trial.leader() == bid.bidder
@@ -86,6 +142,8 @@ fn Auction.would_lead(self, bid: Bid) -> Bool {
 // Returns the seller's hints for a bid that's behind: the least cash that would put it in front,
 // and the least share. If neither is enough alone, it tries the whole purse with a larger share.
 pub fn Auction.hints(self, bid: Bid, purse: Coins) -> List<Bid> {
+  proved require bid.bidder == :you
+
   more_cash = List.filled_by(purse + 1, cash => Bid { ..bid, cash })
   more_share = List.filled_by(101, share => Bid { ..bid, share })
   all_in = List.filled_by(101, share => Bid { ..bid, cash: purse, share })
@@ -104,6 +162,15 @@ pub type Reply = agrees | counters(Bid) | stands_firm | walks_out
 
 // Puts the seller's terms to the rival that they name.
 pub fn Auction.ask(edit self, terms: Bid) -> Reply {
+  claim @continues(old self) and @bid_of(:you) == (old self).bid_of(:you)
+
+  // The rival answers by its own expectation.
+  claim any bidder in (old self).bidders() {
+    bidder.dealer == terms.bidder
+      and (result is :agrees) == (bidder_gain(@chain, bidder.expected, terms) >= 6)
+      and (result is :walks_out) == (bidder_gain(@chain, bidder.expected, terms) < -20)
+  }
+
   seat = @rivals.find_where(rival => rival.bidder.dealer == terms.bidder)
     else panic("only a rival who is still here is asked")
   gain = bidder_gain(@chain, @rivals[seat].bidder.expected, terms)

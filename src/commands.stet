@@ -11,6 +11,9 @@ pub type Command = move(Move) | weigh(Bid) | why(Int?) | market | help | quit | 
 pub data Refusal { message: Text }
 
 pub fn parse(line: Str) -> Command {
+  // The player can't bid in someone else's name.
+  claim if succeeds and result is :move(:bid(bid)) { bid.bidder == :you }
+
   spaced = line.lower_ascii().replace("+", " ")
   words = spaced.words().list()
   match words {

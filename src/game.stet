@@ -86,6 +86,8 @@ fn Game.current_block(self) -> Block {
 
 // A move works on a copy of the block, and either puts that back or opens the next lot.
 fn Game.play(edit self, move: Move) {
+  proved require if move is :bid(bid) { bid.bidder == :you }
+
   block = @current_block()
   match move {
     :bid(bid) => @bid(block, bid)
@@ -140,6 +142,8 @@ fn Game.check_purse(self, lot: Lot, bid: Bid) {
 }
 
 fn Game.bid(edit self, take block: Block, bid: Bid) {
+  proved require bid.bidder == :you
+
   if block.auction.seller() == :you { fail Refusal { message: "You can't bid on your own curio." } }
   @check_purse(block.lot, bid)
 
@@ -165,6 +169,8 @@ fn Game.bid(edit self, take block: Block, bid: Bid) {
 }
 
 fn Game.hint(edit self, auction: Auction, bid: Bid) {
+  proved require bid.bidder == :you
+
   hints = auction.hints(bid, @morning.market.purse(:you)).map(hint => terms(hint))
   remark = if hints.is_empty() {
     "Your purse is too light for this one."
