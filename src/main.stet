@@ -1,6 +1,9 @@
 import cli
 import io
+import ./collectors { Collector }
 import ./game { Game }
+import ./morning { Morning }
+import ./screens
 
 // The Much Resold Vase: haggle over four curios with three computer dealers, until noon.
 data Options {
@@ -8,6 +11,11 @@ data Options {
 }
 
 Options is cli.Cli
+
+// A collector's price can be read in three ways, and each has just one use.
+claim never uses Collector.pays_at_noon except [Morning.welcome_collectors]
+claim never uses Collector.expected_by except [Morning.open]
+claim never uses Collector.known_to except [Collector.expected_by, screens.known_to_player]
 
 fn show(lines: [Text]) { io.write_stdout(lines.map(line => "{line}\n").join("")) }
 

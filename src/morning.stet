@@ -3,7 +3,7 @@ import random
 import ./auction { Auction }
 import ./cast { Curio, Dealer }
 import ./chain { Bid }
-import ./collectors { Collector }
+import ./collectors { Collector, sounds_alike, strangers_go_by_rumour }
 import ./market { Hour, Market, Sale, noon, opening }
 import ./tactics { Bidder }
 import ./valuation { Appraisal }
@@ -20,6 +20,7 @@ pub type Morning {
   collectors: List<Collector>,
   pub readonly outcomes: List<Outcome> = [],
 }
+  claim @collectors.size == Curio.all.size
 
 pub fn Morning.new(seed: u64) -> Morning {
   var rng = random.new(seed)
@@ -39,6 +40,15 @@ pub fn Morning.collector(self, curio: Curio) -> read Collector { @collectors[Int
 
 // Returns the lot that's due, or none at noon.
 pub fn Morning.lot(self) -> Lot? {
+  claim (result is none) == (@outcomes.size >= 16)
+
+  // No lot is held at noon, when the rumour is the price itself.
+  claim if result is some(lot) {
+    lot.number == @outcomes.size + 1
+      and lot.number == (lot.hour - 8) * 4 + Int(lot.curio) + 1
+      and lot.hour < noon
+  }
+
   done = @outcomes.size
   if done >= lot_count { return none }
 
@@ -46,7 +56,31 @@ pub fn Morning.lot(self) -> Lot? {
   Lot { number: done + 1, hour: opening + done / per_hour, curio: Curio.all[done % per_hour] }
 }
 
+// The auction is for the lot that's due, with the curio's real chain. Each computer dealer has its
+// real purse, and expects what it has itself heard by this hour.
+pub spec fn Morning.is_holding(self, lot: Lot, auction: Auction) -> Bool {
+  chain = @market.chain(lot.curio)
+  collector = @collector(lot.curio)
+  @lot() == lot
+    and auction.is_for(chain, collector.expected_by(chain.owner(), lot.hour))
+    and every bidder in auction.bidders() {
+      bidder.dealer != chain.owner()
+        and bidder.purse == @market.purse(bidder.dealer)
+        and bidder.expected == collector.expected_by(bidder.dealer, lot.hour)
+    }
+}
+
 pub fn Morning.open(self, lot: Lot) -> Auction {
+  proved require @lot() == lot
+  claim @is_holding(lot, result) and result.bid_of(:you) is none
+
+  // No computer dealer is left out.
+  claim every dealer: Dealer {
+    dealer == :you
+      or dealer == result.seller()
+      or any bidder in result.bidders() { bidder.dealer == dealer }
+  }
+
   chain = @market.chain(lot.curio)
   collector = @collector(lot.curio)
   rivals = Dealer.all.filter(dealer => dealer != :you and dealer != chain.owner())
@@ -59,6 +93,29 @@ pub fn Morning.open(self, lot: Lot) -> Auction {
   })
 
   Auction(chain, collector.expected_by(chain.owner(), lot.hour), bidders)
+}
+
+// Take two mornings that look the same to a dealer who doesn't know this lot's collector. Whatever
+// their prices and later rumours are, it comes to the auction with the same means and beliefs.
+pub proof fn bidders_cannot_peek(
+  a: Morning,
+  in_a: Auction,
+  b: Morning,
+  in_b: Auction,
+  lot: Lot,
+  dealer: Dealer,
+) {
+  require a.is_holding(lot, in_a) and b.is_holding(lot, in_b)
+  require a.market.purse(dealer) == b.market.purse(dealer)
+  require sounds_alike(a.collector(lot.curio), b.collector(lot.curio), dealer, lot.hour)
+
+  claim every here in in_a.bidders() {
+    every there in in_b.bidders() {
+      if here.dealer == dealer and there.dealer == dealer { here == there }
+    }
+  }
+
+  strangers_go_by_rumour(a.collector(lot.curio), b.collector(lot.curio), dealer, lot.hour)
 }
 
 // Ends a lot that a computer dealer is selling.

@@ -35,9 +35,16 @@ pub const help = """
     quit           go home now
   """
 
+// The screens learn prices only here (see main.stet).
+fn known_to_player(morning: Morning, curio: Curio, hour: Hour) -> Span {
+  claim result == morning.collector(curio).known_to(:you, hour)
+
+  morning.collector(curio).known_to(:you, hour)
+}
+
 // Returns what the player knows of the noon price, after this many resales.
 fn noon_price(morning: Morning, curio: Curio, hour: Hour, resales: Size) -> Span {
-  known = morning.collector(curio).known_to(:you, hour)
+  known = known_to_player(morning, curio, hour)
   Span { low: with_fame(known.low, resales), high: with_fame(known.high, resales) }
 }
 
@@ -97,14 +104,14 @@ pub fn offers(morning: Morning, lot: Lot, bids: [Bid]) -> List<Text> {
   if bids.is_empty() { lines.push("Nobody bids.") }
 
   chain = morning.market.chain(lot.curio)
-  known = morning.collector(lot.curio).known_to(:you, lot.hour)
+  known = known_to_player(morning, lot.curio, lot.hour)
   kept = between(value_unsold(chain, :you, known.low), value_unsold(chain, :you, known.high))
   lines + ["Keeping it until noon would leave you {kept}."]
 }
 
 fn proceeds(morning: Morning, lot: Lot, bid: Bid) -> Text {
   chain = morning.market.chain(lot.curio)
-  known = morning.collector(lot.curio).known_to(:you, lot.hour)
+  known = known_to_player(morning, lot.curio, lot.hour)
   worst = value_bid(copy chain, :you, known.low, bid)
   best = value_bid(copy chain, :you, known.high, bid)
   "{worst.now} now and {between(worst.at_noon, best.at_noon)} at noon"
@@ -118,7 +125,7 @@ pub fn weighing(morning: Morning, lot: Lot, bid: Bid) -> Text {
     return "Selling for {terms(bid)} would leave you {proceeds(morning, lot, from_rival)}."
   }
 
-  known = morning.collector(lot.curio).known_to(:you, lot.hour)
+  known = known_to_player(morning, lot.curio, lot.hour)
   gain = between(bidder_gain(chain, known.low, bid), bidder_gain(chain, known.high, bid))
   "Buying for {terms(bid)} and keeping it until noon would gain you {gain}."
 }
