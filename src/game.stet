@@ -15,10 +15,13 @@ type Block { lot: Lot, auction: Auction, tries: Size = tries_per_lot }
 
 pub type Game {
   morning: Morning,
-  block: Block? = none,  // This is none once the collectors have come.
+  block: Block? = none,  // This is none between lots, and once the collectors have come.
   output: List<Text> = [],
   pub readonly has_quit: Bool = false,
 }
+  claim if @block is some(block) { block.is_due_in(@morning) }
+
+spec fn Block.is_due_in(self, morning: Morning) -> Bool { morning.is_holding(@lot, @auction) }
 
 pub fn Game.new(seed: u64) -> Game {
   var game = Game { morning: Morning(seed) }
@@ -142,7 +145,7 @@ fn Game.check_purse(self, lot: Lot, bid: Bid) {
 }
 
 fn Game.bid(edit self, take block: Block, bid: Bid) {
-  proved require bid.bidder == :you
+  proved require block.is_due_in(@morning) and bid.bidder == :you
 
   if block.auction.seller() == :you { fail Refusal { message: "You can't bid on your own curio." } }
   @check_purse(block.lot, bid)
@@ -182,6 +185,8 @@ fn Game.hint(edit self, auction: Auction, bid: Bid) {
 }
 
 fn Game.pass(edit self, take block: Block) {
+  proved require block.is_due_in(@morning)
+
   if block.auction.seller() == :you {
     @close_own(block.lot, none)
   } else {
@@ -190,10 +195,13 @@ fn Game.pass(edit self, take block: Block) {
 }
 
 fn Game.let_seller_choose(edit self, take block: Block) {
+  proved require block.is_due_in(@morning)
+
   announced = copy block.auction.bids
   block.auction.bid_out()
   @announce_bids(block.auction, announced)
-  @output += screens.hammer(@morning.close_by_appraisal(block.lot, block.auction.appraisal()))
+  @block = none
+  @output += screens.hammer(@morning.close_by_appraisal(block.lot, block.auction))
   @open_next_lot()
 }
 
@@ -204,6 +212,8 @@ fn Block.check_selling(self) {
 }
 
 fn Game.accept(edit self, block: Block, dealer: Dealer) {
+  proved require block.is_due_in(@morning)
+
   block.check_selling()
   bid = block.auction.bid_of(dealer)
     else fail Refusal { message: "{dealer.subject} has no bid in." }
@@ -211,6 +221,8 @@ fn Game.accept(edit self, block: Block, dealer: Dealer) {
 }
 
 fn Game.ask(edit self, take block: Block, wanted: Bid) {
+  proved require block.is_due_in(@morning)
+
   name = wanted.bidder.subject
   block.check_selling()
   if block.tries == 0 {
@@ -235,6 +247,10 @@ fn Game.ask(edit self, take block: Block, wanted: Bid) {
 }
 
 fn Game.close_own(edit self, lot: Lot, accepted: Bid?) {
+  proved require @morning.market.chain(lot.curio).owner() == :you
+  proved require @morning.can_close(lot, accepted)
+
+  @block = none
   @output += screens.hammer(@morning.close_by_player(lot, accepted))
   @open_next_lot()
 }

@@ -6,7 +6,7 @@ import ./chain { Bid }
 import ./collectors { Collector, sounds_alike, strangers_go_by_rumour }
 import ./market { Hour, Market, Sale, noon, opening }
 import ./tactics { Bidder }
-import ./valuation { Appraisal }
+import ./valuation { Appraisal, weighs }
 
 pub const lot_count = (noon - opening) * Curio.all.size
 
@@ -21,6 +21,8 @@ pub type Morning {
   pub readonly outcomes: List<Outcome> = [],
 }
   claim @collectors.size == Curio.all.size
+  // No collector comes before the last lot has closed.
+  claim @outcomes.size >= lot_count or every sale in @market.sales { sale.buyer is :dealer(_) }
 
 pub fn Morning.new(seed: u64) -> Morning {
   var rng = random.new(seed)
@@ -56,13 +58,14 @@ pub fn Morning.lot(self) -> Lot? {
   Lot { number: done + 1, hour: opening + done / per_hour, curio: Curio.all[done % per_hour] }
 }
 
-// The auction is for the lot that's due, with the curio's real chain. Each computer dealer has its
-// real purse, and expects what it has itself heard by this hour.
+// The auction is for the lot that's due, with the curio's real chain, and the player can pay any
+// bid made. Each computer dealer has its real purse, and goes by what it has heard by this hour.
 pub spec fn Morning.is_holding(self, lot: Lot, auction: Auction) -> Bool {
   chain = @market.chain(lot.curio)
   collector = @collector(lot.curio)
   @lot() == lot
     and auction.is_for(chain, collector.expected_by(chain.owner(), lot.hour))
+    and if auction.bid_of(:you) is some(bid) { @market.can_bid(lot.curio, bid) }
     and every bidder in auction.bidders() {
       bidder.dealer != chain.owner()
         and bidder.purse == @market.purse(bidder.dealer)
@@ -118,29 +121,62 @@ pub proof fn bidders_cannot_peek(
   strangers_go_by_rumour(a.collector(lot.curio), b.collector(lot.curio), dealer, lot.hour)
 }
 
+// The lot is the one that's due, and its buyer has the cash and isn't the owner.
+pub spec fn Morning.can_close(self, lot: Lot, accepted: Bid?) -> Bool {
+  @lot() == lot and if accepted is some(bid) { @market.can_bid(lot.curio, bid) }
+}
+
 // Ends a lot that a computer dealer is selling.
-pub fn Morning.close_by_appraisal(edit self, lot: Lot, appraisal: Appraisal) -> Outcome {
+pub fn Morning.close_by_appraisal(edit self, lot: Lot, auction: Auction) -> Outcome {
+  proved require @is_holding(lot, auction)
+
+  // The seller weighs every bid that's standing, by the real chain and its own knowledge.
+  claim result.appraisal is some(appraisal)
+    and weighs(
+      appraisal,
+      (old @market).chain(lot.curio),
+      @collector(lot.curio).expected_by(result.seller, lot.hour),
+      auction.bids,
+    )
+
   // The appraisal that's kept to be shown is the one that decided the sale.
-  claim @outcomes == old @outcomes + [result] and result.appraisal == appraisal
-  claim if appraisal.choice() is some(chosen) {
+  claim @outcomes == old @outcomes + [result]
+  claim result.lot == lot and result.seller == auction.seller()
+  claim if result.appraisal?.choice() is some(chosen) {
     result.sale is some(sale)
       and sale.buyer == :dealer(chosen.bid)
+      and sale.curio == lot.curio
       and @market.sales == old @market.sales + [sale]
   } else {
     result.sale is none and @market.sales == old @market.sales
   }
 
+  // Whichever bid wins can be paid.
+  prove every bid in auction.bids { @market.can_bid(lot.curio, bid) }
+  appraisal = auction.appraisal()
   @close(lot, appraisal.choice()?.bid, appraisal)
 }
 
 // Ends a lot that the player is selling.
 pub fn Morning.close_by_player(edit self, lot: Lot, accepted: Bid?) -> Outcome {
   require @market.chain(lot.curio).owner() == :you
+  proved require @market.chain(lot.curio).owner() == :you and @can_close(lot, accepted)
+  claim @outcomes == old @outcomes + [result] and result.lot == lot
+  claim if accepted is some(bid) {
+    result.sale is some(sale)
+      and sale.buyer == :dealer(bid)
+      and sale.curio == lot.curio
+      and @market.sales == old @market.sales + [sale]
+  } else {
+    result.sale is none and @market == old @market
+  }
 
   @close(lot, accepted, none)
 }
 
 fn Morning.close(edit self, lot: Lot, accepted: Bid?, take appraisal: Appraisal?) -> Outcome {
+  proved require @can_close(lot, accepted)
+
   seller = @market.chain(lot.curio).owner()
   var sale: Sale? = none
 

@@ -7,7 +7,7 @@ fn played(seed: u64) -> Morning {
   while morning.lot() is some(lot) {
     var auction = morning.open(lot)
     auction.bid_out()
-    _ = morning.close_by_appraisal(lot, auction.appraisal())
+    _ = morning.close_by_appraisal(lot, auction)
   }
 
   _ = morning.welcome_collectors()
