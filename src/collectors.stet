@@ -100,4 +100,9 @@ pub proof fn strangers_go_by_rumour(a: Collector, b: Collector, dealer: Dealer, 
 
 pub fn with_fame(price: Coins, resales: Size) -> Coins { price + fame_bonus * resales }
 
-pub fn Collector.pays_at_noon(self, resales: Size) -> Coins { with_fame(@price, resales) }
+pub fn Collector.pays_at_noon(self, resales: Size) -> Coins {
+  // This is the price that the friend was told, plus 20 for each resale.
+  claim result == @expected_by(@friend, opening) + 20 * resales
+
+  with_fame(@price, resales)
+}

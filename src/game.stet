@@ -7,6 +7,7 @@ import ./morning { Lot, Morning }
 import ./report
 import ./screens
 import ./wording { coins, terms }
+import ./market { Market }
 
 const tries_per_lot = 3
 
@@ -23,6 +24,19 @@ pub type Game {
 
 spec fn Block.is_due_in(self, morning: Morning) -> Bool { morning.is_holding(@lot, @auction) }
 
+// The player's bid on a lot: the one that's standing if the lot is open, and the one that the
+// seller weighed if it has closed.
+pub spec fn Game.bid_on_record(self, lot: Lot) -> Bid? {
+  outcome = @morning.outcomes.get(lot.number - 1) else return @block?.auction.bid_of(:you)
+  appraisal = try outcome.appraisal
+  appraisal.valuations.map(each => each.bid).first_where(bid => bid.bidder == :you)
+}
+
+// The lots that had closed are as they were, valuations and all.
+pub spec fn Game.remembers(self, earlier: Game) -> Bool {
+  earlier.morning.outcomes.is_prefix_of(@morning.outcomes)
+}
+
 pub fn Game.new(seed: u64) -> Game {
   var game = Game { morning: Morning(seed) }
   game.output += ["THE MUCH RESOLD VASE (seed {seed})", "", screens.introduction]
@@ -35,11 +49,26 @@ pub fn Game.new(seed: u64) -> Game {
 pub fn Game.take_output(edit self) -> List<Text> { replace(edit @output, []) }
 
 pub fn Game.hear(edit self, line: Str) {
+  claim @remembers(old self)
+
+  // A bid that the player can make is recorded, and no other line changes the player's bid.
+  claim if old @block is some(block) {
+    if commands.parse(line) returns :move(:bid(bid))
+        and (old @morning).market.can_bid(block.lot.curio, bid) {
+      @bid_on_record(block.lot) == bid
+    } else {
+      @bid_on_record(block.lot) == block.auction.bid_of(:you)
+    }
+  }
+
   @obey(line) catch refusal { @say(refusal.message) }
   if not @has_quit { @prompt() }
 }
 
 pub fn Game.wait_for_noon(edit self) {
+  claim @remembers(old self) and @block is none
+  claim if old @block is some(block) { @bid_on_record(block.lot) == block.auction.bid_of(:you) }
+
   while @block is some(block) { @pass(copy block) }
 }
 
@@ -59,6 +88,9 @@ fn Game.prompt(edit self) {
 }
 
 fn Game.obey(edit self, line: Str) {
+  // A line that's refused changes nothing, so it costs no try.
+  claim if fails { self == old self }
+
   match commands.parse(line) {
     :move(move) => @play(move)
     :why(number) => @explain(number)
@@ -90,6 +122,14 @@ fn Game.current_block(self) -> Block {
 // A move works on a copy of the block, and either puts that back or opens the next lot.
 fn Game.play(edit self, move: Move) {
   proved require if move is :bid(bid) { bid.bidder == :you }
+  claim @remembers(old self)
+  claim if old @block is some(block) {
+    if move is :bid(bid) and (old @morning).market.can_bid(block.lot.curio, bid) {
+      @bid_on_record(block.lot) == bid
+    } else {
+      @bid_on_record(block.lot) == block.auction.bid_of(:you)
+    }
+  }
 
   block = @current_block()
   match move {
@@ -146,6 +186,12 @@ fn Game.check_purse(self, lot: Lot, bid: Bid) {
 
 fn Game.bid(edit self, take block: Block, bid: Bid) {
   proved require block.is_due_in(@morning) and bid.bidder == :you
+  claim succeeds == (old @morning).market.can_bid((old block).lot.curio, bid)
+  claim if succeeds {
+    @remembers(old self) and @bid_on_record((old block).lot) == bid
+  } else {
+    self == old self
+  }
 
   if block.auction.seller() == :you { fail Refusal { message: "You can't bid on your own curio." } }
   @check_purse(block.lot, bid)
@@ -186,6 +232,8 @@ fn Game.hint(edit self, auction: Auction, bid: Bid) {
 
 fn Game.pass(edit self, take block: Block) {
   proved require block.is_due_in(@morning)
+  claim @remembers(old self) and @morning.outcomes.size == (old block).lot.number
+  claim @bid_on_record((old block).lot) == (old block).auction.bid_of(:you)
 
   if block.auction.seller() == :you {
     @close_own(block.lot, none)
@@ -196,6 +244,13 @@ fn Game.pass(edit self, take block: Block) {
 
 fn Game.let_seller_choose(edit self, take block: Block) {
   proved require block.is_due_in(@morning)
+  claim @remembers(old self) and @morning.outcomes.size == (old block).lot.number
+  claim @bid_on_record((old block).lot) == (old block).auction.bid_of(:you)
+
+  // The seller weighs the bids as they stand after the rivals' last raises.
+  claim before Morning.close_by_appraisal(_, _, weighed) {
+    last Auction.bid_out(finished) returned _ and weighed == finished
+  }
 
   announced = copy block.auction.bids
   block.auction.bid_out()
@@ -213,6 +268,10 @@ fn Block.check_selling(self) {
 
 fn Game.accept(edit self, block: Block, dealer: Dealer) {
   proved require block.is_due_in(@morning)
+  claim succeeds == (block.auction.seller() == :you and block.auction.bid_of(dealer) is not none)
+  claim before Market.sell(_, _, curio, sold_on) {
+    curio == block.lot.curio and block.auction.bid_of(dealer) == sold_on
+  }
 
   block.check_selling()
   bid = block.auction.bid_of(dealer)
@@ -222,6 +281,9 @@ fn Game.accept(edit self, block: Block, dealer: Dealer) {
 
 fn Game.ask(edit self, take block: Block, wanted: Bid) {
   proved require block.is_due_in(@morning)
+  claim before Market.sell(_, _, curio, sold_on) {
+    curio == (old block).lot.curio and sold_on == wanted
+  }
 
   name = wanted.bidder.subject
   block.check_selling()

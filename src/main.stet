@@ -2,6 +2,7 @@ import cli
 import io
 import ./collectors { Collector }
 import ./game { Game }
+import ./market { Market }
 import ./morning { Morning }
 import ./screens
 
@@ -16,6 +17,11 @@ Options is cli.Cli
 claim never uses Collector.pays_at_noon except [Morning.welcome_collectors]
 claim never uses Collector.expected_by except [Morning.open]
 claim never uses Collector.known_to except [Collector.expected_by, screens.known_to_player]
+
+// Coins move only when a lot closes in one of the two proved ways, and when the collectors come.
+claim never uses Market.sell except [Morning.close_by_appraisal, Morning.close_by_player]
+claim never uses Morning.close_by_appraisal except [Game.let_seller_choose]
+claim never uses Market.sell_to_collector except [Morning.welcome_collectors]
 
 fn show(lines: [Text]) { io.write_stdout(lines.map(line => "{line}\n").join("")) }
 

@@ -191,6 +191,15 @@ fn Morning.close(edit self, lot: Lot, accepted: Bid?, take appraisal: Appraisal?
 // Each collector buys from whoever owns the curio.
 pub fn Morning.welcome_collectors(edit self) -> List<Sale> {
   require @lot() is none
+  claim result.size == 4 and @market.sales == old @market.sales + result
+  claim every curio: Curio {
+    sale = result[Int(curio)]
+    chain = (old @market).chain(curio)
+    sale.curio == curio
+      and sale.seller() == chain.owner()
+      and sale.buyer is :collector(price)
+      and price == @collector(curio).pays_at_noon(chain.resales())
+  }
 
   Curio.all.map(curio => {
     price = @collector(curio).pays_at_noon(@market.chain(curio).resales())
