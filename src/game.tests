@@ -1,5 +1,6 @@
 import ./chain { Percent }
 import ./morning { Outcome }
+import ./onlooker
 import ./tactics { Bidder }
 
 // With this seed you sell the first lot, and Fen the second.
@@ -128,6 +129,14 @@ type Step =
   | accept(Dealer)
   | weigh(Size, Percent)
   | pass
+  | outbid(Percent)
+
+// Returns a bid that would lead, if there is one, so that the player often joins a chain.
+fn Game.leading_bid(self, share: Percent) -> Bid? {
+  block = try @block
+  hints = block.auction.hints(Bid { bidder: :you, cash: 0, share }, @morning.market.purse(:you))
+  hints.first()
+}
 
 test "whatever the player does, the report balances and the sellers' reasons hold up" (
   seed: u64,
@@ -141,6 +150,7 @@ test "whatever the player does, the report balances and the sellers' reasons hol
       :accept(dealer) => "accept {dealer.name}"
       :weigh(cash, share) => "weigh {cash} {share}"
       :pass => "pass"
+      :outbid(share) => game.leading_bid(share).map(bid => terms(bid)) else "market"
     })
   }
 
@@ -153,11 +163,14 @@ test "whatever the player does, the report balances and the sellers' reasons hol
     expect dawn - bought + sold + shares_in - shares_out == noon
   }
 
+  onlooker.expect_report_traces_every_coin(lines)
   for outcome in copy game.morning.outcomes {
     if outcome.seller == :you { continue }
 
     belief = game.morning.collector(outcome.lot.curio).expected_by(outcome.seller, outcome.lot.hour)
     expect outcome.appraisal?.expected == belief
     expect_reasons_match(edit game, outcome)
+    game.hear("why {outcome.lot.number}")
+    onlooker.expect_every_bid_is_weighed(lines, outcome.lot.number, game.take_output())
   }
 }

@@ -1,0 +1,140 @@
+// An onlooker who keeps the books from the printed lines alone. It's a model of SPEC.md and
+// NOTES.md, so it mustn't call the code that it checks.
+import ./cast { Curio, Dealer }
+
+data Holding { dealer: Dealer, unrecovered: Int, share: Int }
+data Account { bought: Int = 0, sold: Int = 0, shares_in: Int = 0, shares_out: Int = 0 }
+
+// `trail` has the facts of each line that the report should have about this curio.
+data Page { holdings: List<Holding> = [], trail: List<Text> = [] }
+data Books { pages: List<Page>, accounts: List<Account> }
+
+// Returns just the dealers and the numbers in a line, so that its wording doesn't matter.
+fn facts(line: Str) -> List<Text> {
+  plain = line.lower_ascii().replace(":00", "")
+  words = plain.words().map(word => "{word.trim_chars(punctuation)}")
+  words.filter(word => word.to_int() is not none or Dealer.from_name(word) is not none)
+}
+
+const punctuation = ascii_set("().,!%")
+
+fn dealer_of(fact: Str) -> Dealer { Dealer.from_name(fact) else panic("expected a dealer") }
+
+fn number_of(fact: Str) -> Int { fact.to_int() else panic("expected a number") }
+
+fn Account.purse(self) -> Int { 150 - @bought + @sold + @shares_in - @shares_out }
+
+fn Page.owner(self) -> Dealer { @holdings[@holdings.size - 1].dealer }
+
+fn Books.pay_out(edit self, curio: Curio, price: Int) {
+  edit page = @pages[Int(curio)]
+  @accounts[Int(page.owner())].sold += price
+  var amount = price, at = page.holdings.size - 1
+  while amount > 0 {
+    Holding { dealer, unrecovered, share } = page.holdings[at]
+    recovered = min(amount, unrecovered)
+    page.holdings[at].unrecovered -= recovered
+    profit = amount - recovered
+    cut = profit * share / 100
+    if cut > 0 {
+      creditor = page.holdings[at - 1].dealer
+      page.trail.push(
+        "{dealer.name} {amount} {creditor.name} {cut} {share} {profit} {amount - cut}"
+      )
+      @accounts[Int(dealer)].shares_out += cut
+      @accounts[Int(creditor)].shares_in += cut
+    } else if profit * share > 0 {
+      page.trail.push("{dealer.name} {amount} {share} {profit} 0")
+    } else {
+      page.trail.push("{dealer.name} {amount}")
+    }
+
+    amount = cut
+    at -= 1
+  }
+}
+
+fn Books.note_sale(edit self, hour: Int, curio: Curio, buyer: Dealer, cash: Int, share: Int) {
+  expect cash <= @accounts[Int(buyer)].purse()
+  seller = @pages[Int(curio)].owner()
+  @pages[Int(curio)].trail.push("{hour} {seller.name} {buyer.name} {cash} {share}")
+  @pay_out(curio, cash)
+  @accounts[Int(buyer)].bought += cash
+  @pages[Int(curio)].holdings.push(Holding { dealer: buyer, unrecovered: cash, share })
+}
+
+fn books_from(lines: [Text]) -> Books {
+  var books = Books { pages: List.filled(4, Page {}), accounts: List.filled(4, Account {}) }
+  var hour = 0, curio = Curio.vase
+  for line in lines {
+    said = facts(line)
+    if line.ends_with("o'clock ===") {
+      hour = number_of(said[0])
+    } else if line.starts_with("  Purses:") {
+      purses = Dealer.all.map(dealer => "{dealer.name} {books.accounts[Int(dealer)].purse()}")
+      expect said.join(" ") == purses.join(" ")
+    } else if line.starts_with("--- Lot") {
+      curio =
+        Curio.all.first_where(each => line.contains(each.title)) else panic("expected a curio")
+      dealer = dealer_of(said[said.size - 1])
+      edit page = books.pages[Int(curio)]
+      if page.holdings.is_empty() {
+        page.holdings.push(Holding { dealer, unrecovered: 0, share: 0 })
+      }
+
+      expect page.owner() == dealer
+    } else if line.starts_with("Sold to") {
+      books.note_sale(hour, curio, dealer_of(said[0]), number_of(said[1]), number_of(said[2]))
+    } else if Curio.all.first_where(each => line.starts_with(each.collector)) is some(wanted) {
+      seller = books.pages[Int(wanted)].owner()
+      expect dealer_of(said[1]) == seller
+      books.pages[Int(wanted)].trail.push("12 {seller.name} {said[2]}")
+      books.pay_out(wanted, number_of(said[2]))
+    }
+  }
+
+  books
+}
+
+// Every line of the closing report follows from the sales that were called out before it.
+pub fn expect_report_traces_every_coin(lines: [Text]) {
+  start = lines.find("=== Closing report ===") else panic("the report is missing")
+  books = books_from(lines[..start])
+  var expected = books.pages.flat_map(page => page.trail)
+  ranking = Dealer.all.sorted_by(dealer => -books.accounts[Int(dealer)].purse())
+  for dealer in ranking {
+    account = books.accounts[Int(dealer)]
+    Account { bought, sold, shares_in, shares_out } = account
+    expected.push("{dealer.name} 150 {bought} {sold} {shares_in} {shares_out} {account.purse()}")
+  }
+
+  held = books.accounts.sum(account => account.purse())
+  most = books.accounts[Int(ranking[0])].purse()
+  winners = ranking.filter(dealer => books.accounts[Int(dealer)].purse() == most)
+  expected += ["600 {held - 600} {held}", "{winners.map(dealer => dealer.name).join(" ")} {most}"]
+
+  end = lines.find_where(line => line.contains("won the morning")) else panic("nobody won")
+  printed = lines[start..end + 1].map(line => facts(line).join(" "))
+  expect printed.filter(line => not line.is_empty()) == expected
+}
+
+// A seller's reasons have a row for each dealer's last bid that was called out, in that order.
+pub fn expect_every_bid_is_weighed(lines: [Text], lot_number: Int, reasons: [Text]) {
+  start = lines.find_where(line => line.starts_with("--- Lot {lot_number} "))
+    else panic("the lot is missing")
+  var standing = List<List<Text>>()
+  for line in lines[start..] {
+    if line.starts_with("Sold to") or line.starts_with("No sale") { break }
+    if not (line.starts_with("You bid ") or line.contains(" bids ") or line.contains(" raises ")) {
+      continue
+    }
+
+    bid = facts(line)
+    if standing.has(bid) { continue }
+    standing.retain(earlier => earlier[0] != bid[0])
+    standing.push(bid)
+  }
+
+  keep = reasons.find_where(row => row.starts_with("  Keep")) else panic("a row is missing")
+  expect reasons[2..keep].map(row => copy facts(row)[..3]) == standing
+}
