@@ -27,6 +27,20 @@ test "rivals overtake a modest bid, and give up against a rich one" {
   expect auction.leader() == leader
 }
 
+test "a new bid goes to the back, but a repeated one keeps its place" {
+  var auction = osip_sells()
+  auction.place(cash_from(:you, 110))
+  auction.answer_player()
+  answered = copy auction.bids
+  expect answered[0] == cash_from(:you, 110)
+
+  auction.place(cash_from(:you, 110))
+  expect auction.bids == answered
+
+  auction.place(cash_from(:you, 100))
+  expect auction.bids == answered[1..] + [cash_from(:you, 100)]
+}
+
 test "hints are the least that would lead, within the purse" {
   auction = osip_sells()  // Marta's 96 + 10% is worth 96 to Osip.
   low = cash_from(:you, 50)

@@ -44,6 +44,41 @@ test "a buyer gets hints, and three tries" {
   expect game.reply("bid 1").contains("--- Lot 3 of 16")
 }
 
+test "a seller has three tries, and can still accept a bid after them" {
+  var game = new_game()
+  for _ in 0..3 { expect game.reply("ask fen 0 100").starts_with("Fen: \"") }
+  expect game.reply("ask fen 1").starts_with("The dealers have had enough haggling.")
+  expect game.reply("accept fen").starts_with("Sold to Fen")
+}
+
+test "the seller weighs the player's last bid, however the lot ends" {
+  (ending, weighed) = each(("pass", "20 + 5%"), ("noon", "20 + 5%"), ("bid 10 0", "10 + 0%"))
+  var game = new_game()
+  for line in ["keep", "bid 30 10", "bid 20 5", "bid 999", "weigh 40", ending] {
+    _ = game.reply(line)
+  }
+
+  reasons = game.reply("why 2")
+  rows = reasons.lines().filter(row => row.starts_with("  You"))
+  expect rows.size == 1 and rows[0].contains(" {weighed} ")
+}
+
+test "the market shows this hour's rumours, and the price of the player's friend" {
+  var game = new_game()
+  for width in [160, 120, 80, 40] {
+    for _ in cast.Curio.all {
+      survey = game.reply("market")
+      for row in survey.lines()[1..5] {
+        figures = row.words().filter_map(word => word.to_int())
+        expect figures[figures.size - 1] - figures[1]
+          == if row.contains("globe") { 0 } else { width }
+      }
+
+      _ = game.reply("pass")
+    }
+  }
+}
+
 test "a bid that nobody can top wins at once" {
   var game = new_game()
   _ = game.reply("keep")
@@ -57,6 +92,7 @@ test "a refused move changes nothing, and costs no try" {
     ("keep", "bid 72057594037927936", "You can only find"),
     ("keep", "accept marta", "The clock isn't yours to sell."),
     ("keep", "ask marta 1", "The clock isn't yours to sell."),
+    ("keep", "why not", "Give a lot"),
     ("noon", "bid 10", "The trading is over."),
     ("noon", "noon", "The trading is over."),
   )
@@ -90,6 +126,7 @@ test "weighing terms and looking around are free" {
   expect game.reply("weigh 100 50")
     .starts_with("Selling for 100 + 50% would leave you 100 now and 0 to 70 at noon.")
   expect game.reply("market").count("60 to 220") == 3
+  expect game.reply("help").starts_with("When a dealer is selling:")
   expect game == untouched
 
   _ = game.reply("ask osip 30 5")

@@ -1,4 +1,5 @@
 import ./chain { Percent }
+import ./screens
 import ./valuation { value_bid }
 
 // Plays a morning in which the player never bids, and sells as a computer would.
@@ -58,5 +59,40 @@ test "a valuation at the true price is just what the market goes on to pay" (
       spent = if dealer == bidder { bid.cash } else { 0 }
       expect after.purse(dealer) == before.purse(dealer) + worth - spent
     }
+  }
+}
+
+// Returns a morning in which the player has heard the same this hour, but the three strangers have
+// other friends, and prices, hunches and later rumours that are drawn afresh.
+fn Morning.with_other_secrets(self, hour: Hour, edit rng: random.Rng) -> Morning {
+  var other = copy self
+  for edit collector in other.collectors {
+    if collector.friend == :you { continue }
+
+    heard = collector.known_to(:you, hour)
+    friend = Dealer.all[Int(collector.friend) % 3 + 1]
+    loop {
+      collector = Collector(friend, edit rng)
+      if collector.known_to(:you, hour) == heard { break }
+    }
+  }
+
+  other
+}
+
+fn Morning.shown_for(self, lot: Lot, bids: [Bid]) -> List<Text> {
+  screens.lot_opening(self, lot)
+    + screens.survey(self, lot.hour)
+    + screens.offers(self, lot, bids)
+    + [screens.weighing(self, lot, Bid { bidder: :you, cash: 40, share: 50 })]
+}
+
+test "before noon, no screen gives away a stranger's price or friend" (seed: u64, other_seed: u64) {
+  var morning = Morning(seed), rng = random.new(other_seed)
+  while morning.lot() is some(lot) {
+    auction = morning.open(lot)
+    other = morning.with_other_secrets(lot.hour, edit rng)
+    expect other.shown_for(lot, auction.bids) == morning.shown_for(lot, auction.bids)
+    _ = morning.close_by_appraisal(lot, auction)
   }
 }
