@@ -1,3 +1,4 @@
+import ./cast { Curio }
 import ./chain { Percent }
 import ./morning { Outcome }
 import ./onlooker
@@ -66,7 +67,7 @@ test "the seller weighs the player's last bid, however the lot ends" {
 test "the market shows this hour's rumours, and the price of the player's friend" {
   var game = new_game()
   for width in [160, 120, 80, 40] {
-    for _ in cast.Curio.all {
+    for _ in Curio.all {
       survey = game.reply("market")
       for row in survey.lines()[1..5] {
         figures = row.words().filter_map(word => word.to_int())
@@ -76,6 +77,39 @@ test "the market shows this hour's rumours, and the price of the player's friend
 
       _ = game.reply("pass")
     }
+  }
+}
+
+test "a player whose bid is overtaken gets to try again" {
+  var game = new_game()
+  for _ in 0..2 { _ = game.reply("pass") }
+  expect game.reply("bid 100 40") == """
+    You bid 100 + 40%.
+    Osip raises to 98 + 30%.
+    Fen raises to 101 + 50%.
+    Marta leans toward Fen.
+    > You have 150 coins and 2 tries. bid CASH SHARE, or pass?
+    """
+}
+
+test "the player's offers are worked out from this hour's rumour" {
+  var game = new_game()
+  for _ in 0..7 { _ = game.reply("pass") }
+
+  // At 10 o'clock the vase is said to be worth 130 to 210, and it has never been resold.
+  shown = game.reply("pass")
+  expect shown.contains("Countess Orlova would pay its next owner 150 to 230.")
+  expect shown.contains("Fen bids 85 + 70%, which leaves you 85 now and 45 to 101 at noon.")
+  expect shown.contains("Keeping it until noon would leave you 130 to 210.")
+}
+
+test "at noon each collector winks at its real friend" {
+  var game = new_game()
+  shown = game.reply("noon")
+  for curio in Curio.all {
+    expect shown.contains(
+      "{curio.collector} winks at {game.morning.collector(curio).friend.object},"
+    )
   }
 }
 
@@ -116,6 +150,7 @@ test "a valuation is shown only afterward, and then never changes" {
 
   _ = game.reply("noon")
   expect game.reply("why 2").cut('>').0 == shown.cut('>').0
+  expect game.reply("why").starts_with("Lot 16:")
 }
 
 test "weighing terms and looking around are free" {
