@@ -135,9 +135,6 @@ pub proof fn pays_what_is_due(
     == due_to(dealer, before.stakes[..count], payments[count - 1].received, later)
 
   at = count - 1
-  prove payments[at].cut == cut_of(before.stakes[at], 0, payments[at].received)
-  prove cut_of(after.stakes[at], 0, later)
-    == cut_of(before.stakes[at], payments[at].received, later)
   if at > 0 {
     pays_what_is_due(payments, price, before, after, dealer, cut_of(after.stakes[at], 0, later), at)
   }
