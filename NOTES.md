@@ -7,8 +7,8 @@
 - **Is a share that reaches a dealer who sold at a loss a profit?** Here it first makes up the
   loss, and the older promise takes its cut only of the rest.
 - **When is "afterward"?** Here a valuation can be seen as soon as its lot closes. It shows the
-  price that the seller expected, but not whether that was knowledge or a guess, so a sharp player
-  can learn from it.
+  price that the seller expected, but not whether that was knowledge or a guess. A sharp player
+  can still work out who knows whom, since a later rumour may rule a guess out.
 
 ## What must always hold
 1. The payments from a sale add up exactly to its price.
@@ -27,6 +27,7 @@
 - A collector wants one curio, and buys it from whoever has it at noon. The price is 60 to 220, plus
   20 for each time that it changed hands.
 - Rumours are public and true, and narrow by 40 coins an hour. Who knows whom is secret until noon.
+- A dealer who doesn't know the collector guesses afresh each hour, anywhere within the rumour.
 - A bid may have no cash, and its share is 0% to 100%. The bidder needs all of the cash in hand.
 - Profit is counted for each spell of ownership, so buying a curio back cancels no promise.
 - A computer seller counts only part of the coins that would come at noon: Marta 70%, Osip 80% and

@@ -39,7 +39,7 @@ pub fn Collector.new(friend: Dealer, edit rng: Rng) -> Collector {
     invariant is_true_after(span, max(rumours.size - 1, 0), price)
 
     if hour > opening { span = narrowed(span, price, edit rng) }
-    rumours.push(Rumour { span, hunches: Dealer.all.map(_ => rng.between(25, 75)) })
+    rumours.push(Rumour { span, hunches: Dealer.all.map(_ => rng.between(0, 100)) })
   }
 
   Collector { price, friend, rumours }
@@ -71,7 +71,7 @@ pub fn Collector.known_to(self, dealer: Dealer, hour: Hour) -> Span {
 }
 
 // Returns the price that the dealer counts on, before fame. A guess is in round tens, as a real
-// price is, so a valuation that's shown doesn't give away who is the friend.
+// price is, and may lie anywhere in the rumour, so no one valuation gives away who is the friend.
 pub fn Collector.expected_by(self, dealer: Dealer, hour: Hour) -> Coins {
   claim if dealer == @friend { result == @price }
   claim @rumour(hour).low <= result <= @rumour(hour).high and result % 10 == 0

@@ -14,3 +14,17 @@ test "rumours are true, and close in on the price" (seed: u32) {
 
   expect collector.pays_at_noon(3) == collector.price + 60
 }
+
+test "any price that the friend could expect is also a stranger's guess, now and then" {
+  var rng = random.new(1)
+  collectors = List.filled_by(1000, _ => Collector(:osip, edit rng))
+  for hour in opening..noon {
+    for above_low in 0..=(noon - hour) * 40 by 10 {
+      guessed = collectors.count(collector => {
+        collector.expected_by(:fen, hour) == collector.rumour(hour).low + above_low
+      })
+
+      expect guessed >= 10
+    }
+  }
+}

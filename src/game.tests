@@ -86,7 +86,7 @@ test "a player whose bid is overtaken gets to try again" {
   expect game.reply("bid 100 40") == """
     You bid 100 + 40%.
     Osip raises to 98 + 30%.
-    Fen raises to 101 + 50%.
+    Fen raises to 111 + 50%.
     Marta leans toward Fen.
     > You have 150 coins and 2 tries. bid CASH SHARE, or pass?
     """
@@ -99,7 +99,7 @@ test "the player's offers are worked out from this hour's rumour" {
   // At 10 o'clock the vase is said to be worth 130 to 210, and it has never been resold.
   shown = game.reply("pass")
   expect shown.contains("Countess Orlova would pay its next owner 150 to 230.")
-  expect shown.contains("Fen bids 85 + 70%, which leaves you 85 now and 45 to 101 at noon.")
+  expect shown.contains("Fen bids 74 + 70%, which leaves you 74 now and 53 to 109 at noon.")
   expect shown.contains("Keeping it until noon would leave you 130 to 210.")
 }
 
