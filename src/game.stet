@@ -234,6 +234,7 @@ fn Game.pass(edit self, take block: Block) {
   proved require block.is_due_in(@morning)
   claim @remembers(old self) and @morning.outcomes.size == (old block).lot.number
   claim @bid_on_record((old block).lot) == (old block).auction.bid_of(:you)
+  claim if (old block).auction.seller() == :you { Market.sell never called }
 
   if block.auction.seller() == :you {
     @close_own(block.lot, none)
@@ -243,7 +244,7 @@ fn Game.pass(edit self, take block: Block) {
 }
 
 fn Game.let_seller_choose(edit self, take block: Block) {
-  proved require block.is_due_in(@morning)
+  proved require block.is_due_in(@morning) and block.auction.seller() != :you
   claim @remembers(old self) and @morning.outcomes.size == (old block).lot.number
   claim @bid_on_record((old block).lot) == (old block).auction.bid_of(:you)
 
