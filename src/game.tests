@@ -169,6 +169,15 @@ test "weighing terms and looking around are free" {
   expect game.reply("market").contains("vase:\n  Osip must give you 5% of anything over 30.")
 }
 
+test "buying a curio back can gain least or most in the middle of the rumour" {
+  (weighed, gain) = each(("10 70", "27 to 38"), ("0 60", "38 to 49"), ("120 100", "12 to 13"))
+  var game = new_game()
+  for line in ["accept osip", "pass", "pass", "pass"] { _ = game.reply(line) }
+
+  // Osip owes you 65% of anything over 105, so a higher price helps you even if you don't buy.
+  expect game.reply("weigh {weighed}").contains("would gain you {gain}.")
+}
+
 test "the largest cash that can be typed can be weighed on any lot" {
   var game = new_game()
   while game.block is not none {
