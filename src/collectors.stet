@@ -7,10 +7,16 @@ import ./market { Hour, noon, opening }
 // A collector pays this much more for each resale, so a curio is always worth passing on.
 pub const fame_bonus = 20
 
-const widest = Span { low: 60, high: 220 }
+const top_price = 220
+const widest = Span { low: 60, high: top_price }
 const narrowing_per_hour = 40
 
-pub data Span { low: Coins, high: Coins }
+pub data Span { low: Coins, high: Coins } where low <= high <= top_price
+
+// Returns the prices that the span allows, which are in round tens.
+pub fn Span.prices(self) -> List<Coins> {
+  List.filled_by((@high - @low) / 10 + 1, tens => @low + 10 * tens)
+}
 
 // What everyone hears in one hour, and how far up that span each dealer's hunch lies.
 type Rumour { span: Span, hunches: List<Percent> }
@@ -67,6 +73,11 @@ fn Collector.rumour(self, hour: Hour) -> Span {
 }
 
 pub fn Collector.known_to(self, dealer: Dealer, hour: Hour) -> Span {
+  // Nobody is told anything that rules out the real price.
+  claim result.prices().has(@price) by {
+    prove result.prices()[(@price - result.low) / 10] == @price
+  }
+
   if dealer == @friend { Span { low: @price, high: @price } } else { @rumour(hour) }
 }
 

@@ -1,11 +1,12 @@
 // What the player is shown during the morning. Prices are given only as the player knows them.
 import ./cast { Curio, Dealer }
-import ./chain { Bid }
-import ./collectors { Span, fame_bonus, with_fame }
+import ./chain { Bid, Coins }
+import ./collectors { fame_bonus, with_fame }
+import ./forecast { Forecast }
 import ./market { Hour, Sale }
 import ./morning { Lot, Morning, Outcome, lot_count }
 import ./valuation { Appraisal, bidder_gain, value_bid, value_unsold }
-import ./wording { between, indented_table, payout, promises, terms }
+import ./wording { indented_table, payout, promises, terms }
 
 pub const introduction = """
   You, Marta, Osip and Fen each have a curio. Every hour all four go on the block.
@@ -36,16 +37,15 @@ pub const help = """
   """
 
 // The screens learn prices only here (see main.stet).
-fn known_to_player(morning: Morning, curio: Curio, hour: Hour) -> Span {
-  claim result == morning.collector(curio).known_to(:you, hour)
+fn known_to_player(morning: Morning, curio: Curio, hour: Hour) -> List<Coins> {
+  claim result == morning.collector(curio).known_to(:you, hour).prices()
 
-  morning.collector(curio).known_to(:you, hour)
+  morning.collector(curio).known_to(:you, hour).prices()
 }
 
 // Returns what the player knows of the noon price, after this many resales.
-fn noon_price(morning: Morning, curio: Curio, hour: Hour, resales: Size) -> Span {
-  known = known_to_player(morning, curio, hour)
-  Span { low: with_fame(known.low, resales), high: with_fame(known.high, resales) }
+fn noon_price(morning: Morning, curio: Curio, hour: Hour, resales: Size) -> Forecast {
+  Forecast(known_to_player(morning, curio, hour), price => with_fame(price, resales))
 }
 
 fn stalls(morning: Morning, hour: Hour) -> List<Text> {
@@ -59,7 +59,7 @@ fn stalls(morning: Morning, hour: Hour) -> List<Text> {
       chain.owner().subject,
       "{chain.resales()}",
       curio.collector,
-      "{between(price.low, price.high)}{source}",
+      "{price}{source}",
     ])
   }
 
@@ -90,7 +90,7 @@ pub fn lot_opening(morning: Morning, lot: Lot) -> List<Text> {
   lines += [
     "",
     "--- Lot {lot.number} of {lot_count}: {lot.curio.title}, offered by {chain.owner().object} ---",
-    "{source} that {lot.curio.collector} would pay its next owner {between(price.low, price.high)}.",
+    "{source} that {lot.curio.collector} would pay its next owner {price}.",
   ]
   lines + promises(chain)
 }
@@ -105,16 +105,16 @@ pub fn offers(morning: Morning, lot: Lot, bids: [Bid]) -> List<Text> {
 
   chain = morning.market.chain(lot.curio)
   known = known_to_player(morning, lot.curio, lot.hour)
-  kept = between(value_unsold(chain, :you, known.low), value_unsold(chain, :you, known.high))
+  kept = Forecast(known, price => value_unsold(chain, :you, price))
   lines + ["Keeping it until noon would leave you {kept}."]
 }
 
 fn proceeds(morning: Morning, lot: Lot, bid: Bid) -> Text {
   chain = morning.market.chain(lot.curio)
   known = known_to_player(morning, lot.curio, lot.hour)
-  worst = value_bid(copy chain, :you, known.low, bid)
-  best = value_bid(copy chain, :you, known.high, bid)
-  "{worst.now} now and {between(worst.at_noon, best.at_noon)} at noon"
+  now = Forecast(known, price => value_bid(copy chain, :you, price, bid).now)
+  at_noon = Forecast(known, price => value_bid(copy chain, :you, price, bid).at_noon)
+  "{now} now and {at_noon} at noon"
 }
 
 pub fn weighing(morning: Morning, lot: Lot, bid: Bid) -> Text {
@@ -126,7 +126,7 @@ pub fn weighing(morning: Morning, lot: Lot, bid: Bid) -> Text {
   }
 
   known = known_to_player(morning, lot.curio, lot.hour)
-  gain = between(bidder_gain(chain, known.low, bid), bidder_gain(chain, known.high, bid))
+  gain = Forecast(known, price => bidder_gain(chain, price, bid))
   "Buying for {terms(bid)} and keeping it until noon would gain you {gain}."
 }
 

@@ -7,10 +7,6 @@ pub fn terms(bid: Bid) -> Text { "{bid.cash} + {bid.share}%" }
 
 pub fn coins(count: Int) -> Text { count.with_noun("coin", "coins") }
 
-pub fn between(low: Int, high: Int) -> Text {
-  if low == high { "{low}" } else { "{low} to {high}" }
-}
-
 pub fn indented_table(rows: [List<Text>], alignments: [Align]) -> List<Text> {
   unicode.format_table(rows, alignments).lines().map(line => "  {line}")
 }

@@ -1,0 +1,21 @@
+// The range that the player is shown for a figure that depends on a collector's price.
+import ./chain { Coins }
+
+pub type Forecast { least: Int, most: Int }
+
+pub fn Forecast.new(prices: [Coins], figure: fn(Coins) -> Int) -> Forecast {
+  require not prices.is_empty()
+
+  // Whichever price is the real one, the figure is in the range, and either end can happen.
+  claim every price in prices { result.least <= figure(price) <= result.most }
+  claim any price in prices { figure(price) == result.least }
+  claim any price in prices { figure(price) == result.most }
+
+  Forecast { least: figure(prices[0]), most: figure(prices[prices.size - 1]) }
+}
+
+pub Forecast is Shown {
+  fn text(self) -> Text {
+    if @least == @most { "{@least}" } else { "{@least} to {@most}" }
+  }
+}
