@@ -4,14 +4,17 @@ import ./chain { Coins }
 pub type Forecast { least: Int, most: Int }
 
 pub fn Forecast.new(prices: [Coins], figure: fn(Coins) -> Int) -> Forecast {
-  require not prices.is_empty()
-
   // Whichever price is the real one, the figure is in the range, and either end can happen.
   claim every price in prices { result.least <= figure(price) <= result.most }
   claim any price in prices { figure(price) == result.least }
   claim any price in prices { figure(price) == result.most }
 
-  Forecast { least: figure(prices[0]), most: figure(prices[prices.size - 1]) }
+  // A figure needn't rise with the price, so the ends of a rumour aren't enough to go by.
+  figures = prices.map(figure)
+  Forecast {
+    least: figures.min() else panic("some price is always possible"),
+    most: figures.max() else panic("some price is always possible"),
+  }
 }
 
 pub Forecast is Shown {
