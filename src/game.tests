@@ -45,6 +45,17 @@ test "a buyer gets hints, and three tries" {
   expect game.reply("bid 1").contains("--- Lot 3 of 16")
 }
 
+test "a seller doesn't call a purse too light when part of it would win" {
+  var game = Game(1281)
+  for line in ["pass", "pass", "ask osip 11 95", "pass", "pass", "bid 77 92"] {
+    _ = game.reply(line)
+  }
+
+  // You have 84 coins. Osip owes you 95% of the cash, and rounding makes some smaller bids better.
+  expect game.reply("bid 56 62").contains("Osip: \"Make it 79 + 100%, and I'm listening.\"")
+  expect game.reply("bid 79 100").contains("Sold to you for 79 + 100%!")
+}
+
 test "a seller has three tries, and can still accept a bid after them" {
   var game = new_game()
   for _ in 0..3 { expect game.reply("ask fen 0 100").starts_with("Fen: \"") }
