@@ -142,7 +142,18 @@ fn Auction.would_lead(self, bid: Bid) -> Bool {
 // Returns the seller's hints for a bid that's behind: the least cash that would put it in front,
 // and the least share. If neither is enough alone, it tries the whole purse with a larger share.
 pub fn Auction.hints(self, bid: Bid, purse: Coins) -> List<Bid> {
-  proved require bid.bidder == :you
+  proved require bid.bidder == :you and bid.cash <= purse
+
+  // The player can afford each hint, and it would lead. There's none only if no such bid exists.
+  claim every hint in result {
+    hint.bidder == :you and hint.cash <= purse and @would_lead(hint)
+  }
+
+  claim if result.is_empty() {
+    every cash in 0..=purse {
+      every share in 0..=100 { not @would_lead(Bid { bidder: :you, cash, share }) }
+    }
+  }
 
   more_cash = List.filled_by(purse + 1, cash => Bid { ..bid, cash })
   more_share = List.filled_by(101, share => Bid { ..bid, share })

@@ -218,7 +218,7 @@ fn Game.bid(edit self, take block: Block, bid: Bid) {
 }
 
 fn Game.hint(edit self, auction: Auction, bid: Bid) {
-  proved require bid.bidder == :you
+  proved require bid.bidder == :you and bid.cash <= @morning.market.purse(:you)
 
   hints = auction.hints(bid, @morning.market.purse(:you)).map(hint => terms(hint))
   remark = if hints.is_empty() {
