@@ -1,6 +1,6 @@
 // The haggling over one curio, up to the point where coins change hands.
 import ./cast { Dealer }
-import ./chain { Bid, Chain, Coins }
+import ./chain { Bid, Chain, Coins, Percent }
 import ./tactics { Bidder }
 import ./valuation { Appraisal, appraise, bidder_gain, weighs }
 
@@ -140,7 +140,7 @@ fn Auction.would_lead(self, bid: Bid) -> Bool {
 }
 
 // Returns the seller's hints for a bid that's behind: the least cash that would put it in front,
-// and the least share. If neither is enough alone, it tries the whole purse with a larger share.
+// and the least share. If neither is enough alone, it names the most cash that can lead.
 pub fn Auction.hints(self, bid: Bid, purse: Coins) -> List<Bid> {
   proved require bid.bidder == :you and bid.cash <= purse
 
@@ -155,18 +155,45 @@ pub fn Auction.hints(self, bid: Bid, purse: Coins) -> List<Bid> {
     }
   }
 
-  more_cash = List.filled_by(purse + 1, cash => Bid { ..bid, cash })
-  more_share = List.filled_by(101, share => Bid { ..bid, share })
-  all_in = List.filled_by(101, share => Bid { ..bid, cash: purse, share })
-
   var hints = List<Bid>()
-  if more_cash.first_where(trial => @would_lead(trial)) is some(hint) { hints.push(hint) }
-  if more_share.first_where(trial => @would_lead(trial)) is some(hint) { hints.push(hint) }
-  if hints.is_empty() and all_in.first_where(trial => @would_lead(trial)) is some(hint) {
-    hints.push(hint)
+  if @least_cash(bid.share, purse) is some(hint) { hints.push(hint) }
+  if @least_share(bid.cash) is some(hint) { hints.push(hint) }
+  if not hints.is_empty() { return hints }
+
+  // Cuts are rounded down, so a smaller sum may lead where the whole purse doesn't.
+  for cash in reverse 0..=purse {
+    if @least_share(cash) is some(hint) { return [hint] }
   }
 
-  hints
+  []
+}
+
+fn Auction.least_cash(self, share: Percent, purse: Coins) -> Bid? {
+  claim if result is some(hint) {
+    hint.bidder == :you and hint.cash <= purse and @would_lead(hint)
+  }
+
+  for cash in 0..=purse {
+    trial = Bid { bidder: :you, cash, share }
+    if @would_lead(trial) { return trial }
+  }
+
+  none
+}
+
+fn Auction.least_share(self, cash: Coins) -> Bid? {
+  claim if result is some(hint) {
+    hint.bidder == :you and hint.cash == cash and @would_lead(hint)
+  } else {
+    every share in 0..=100 { not @would_lead(Bid { bidder: :you, cash, share }) }
+  }
+
+  for share in 0..=100 {
+    trial = Bid { bidder: :you, cash, share }
+    if @would_lead(trial) { return trial }
+  }
+
+  none
 }
 
 pub type Reply = agrees | counters(Bid) | stands_firm | walks_out
