@@ -37,6 +37,10 @@ pub spec fn Game.remembers(self, earlier: Game) -> Bool {
   earlier.morning.outcomes.is_prefix_of(@morning.outcomes)
 }
 
+spec fn offers_to_sell(move: Move, bid: Bid, block: Block?) -> Bool {
+  move == :ask(bid) or (move == :accept(bid.bidder) and block?.auction.bid_of(bid.bidder) == bid)
+}
+
 pub fn Game.new(seed: u64) -> Game {
   var game = Game { morning: Morning(seed) }
   game.output += ["THE MUCH RESOLD VASE (seed {seed})", "", screens.introduction]
@@ -61,6 +65,16 @@ pub fn Game.hear(edit self, line: Str) {
     }
   }
 
+  // The player sells only on a line that accepts that bid, or asks for those terms.
+  claim before Morning.close_by_player(_, _, accepted) {
+    if accepted is some(bid) {
+      commands.parse(line) returns :move(move) and offers_to_sell(move, bid, old @block)
+    }
+  }
+
+  // A line that's refused only draws a remark.
+  claim if Game.obey failed { @morning == old @morning and @block == old @block }
+
   @obey(line) catch refusal { @say(refusal.message) }
   if not @has_quit { @prompt() }
 }
@@ -68,6 +82,7 @@ pub fn Game.hear(edit self, line: Str) {
 pub fn Game.wait_for_noon(edit self) {
   claim @remembers(old self) and @block is none
   claim if old @block is some(block) { @bid_on_record(block.lot) == block.auction.bid_of(:you) }
+  claim before Morning.close_by_player(_, _, accepted) { accepted is none }
 
   while @block is some(block) { @pass(copy block) }
 }
@@ -284,6 +299,11 @@ fn Game.ask(edit self, take block: Block, wanted: Bid) {
   proved require block.is_due_in(@morning)
   claim before Market.sell(_, _, curio, sold_on) {
     curio == (old block).lot.curio and sold_on == wanted
+  }
+
+  // No dealer is made to buy on terms that it turned down.
+  claim before Market.sell(_, _, _, sold_on) {
+    last Auction.ask(_, asked) returned :agrees and asked == sold_on
   }
 
   name = wanted.bidder.subject

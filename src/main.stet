@@ -21,6 +21,7 @@ claim never uses Collector.known_to except [Collector.expected_by, screens.known
 // Coins move only when a lot closes in one of the two proved ways, and when the collectors come.
 claim never uses Market.sell except [Morning.close_by_appraisal, Morning.close_by_player]
 claim never uses Morning.close_by_appraisal except [Game.let_seller_choose]
+claim never uses Morning.close_by_player except [Game.hear, Game.wait_for_noon]
 claim never uses Market.sell_to_collector except [Morning.welcome_collectors]
 
 fn show(lines: [Text]) { io.write_stdout(lines.map(line => "{line}\n").join("")) }
