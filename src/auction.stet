@@ -2,7 +2,7 @@
 import ./cast { Dealer }
 import ./chain { Bid, Chain, Coins, Percent }
 import ./tactics { Bidder }
-import ./valuation { Appraisal, appraise, bidder_gain, weighs }
+import ./valuation { Appraisal, appraise, bidder_gain, weighs, worth_of_keeping, worth_to_owner }
 
 // The gain that a rival holds out for in its first bid, and each time that it gives ground.
 const margins: List<Coins> = [40, 30, 21, 13, 6]
@@ -72,7 +72,23 @@ pub fn Auction.appraisal(self) -> Appraisal {
 }
 
 // Returns the dealer whose bid a computer seller would accept now.
-pub fn Auction.leader(self) -> Dealer? { @appraisal().choice()?.bid.bidder }
+pub fn Auction.leader(self) -> Dealer? {
+  spec reserve = worth_of_keeping(@chain, @seller_expects)
+  claim if result is some(dealer) {
+    @bid_of(dealer) is some(best)
+      and @worth_of(best) >= reserve
+      and every other in @bids { @worth_of(other) <= @worth_of(best) }
+  } else {
+    every other in @bids { @worth_of(other) < reserve }
+  }
+
+  appraisal = @appraisal()
+  prove every at, each in appraisal.valuations {
+    each.now + each.at_noon * appraisal.faith / 100 == @worth_of(@bids[at])
+  }
+
+  appraisal.choice()?.bid.bidder
+}
 
 pub fn Auction.bid_of(self, dealer: Dealer) -> Bid? {
   @bids.first_where(bid => bid.bidder == dealer)
@@ -131,11 +147,29 @@ pub fn Auction.bid_out(edit self) {
   while @call_for_raises() {}
 }
 
+spec fn Auction.worth_of(self, bid: Bid) -> Int { worth_to_owner(@chain, @seller_expects, bid) }
+
 fn Auction.would_lead(self, bid: Bid) -> Bool {
   proved require bid.bidder == :you
 
+  // A bid that leads is worth as much as keeping the curio, and as any rival's. One that's worth as
+  // much as keeping it, and more than any rival's, leads.
+  spec reserve = worth_of_keeping(@chain, @seller_expects)
+  spec offered = @worth_of(bid)
+  claim if result {
+    offered >= reserve
+      and every other in @bids { other.bidder == :you or @worth_of(other) <= offered }
+  } else {
+    offered < reserve or any other in @bids { other.bidder != :you and @worth_of(other) >= offered }
+  }
+
   var trial = copy self
   trial.place(bid)
+  prove trial.bids.has(bid)
+  prove every other in @bids { other.bidder == :you or trial.bid_of(other.bidder) == other }
+  prove every other in @bids { other.bidder == :you or trial.bids.has(other) }
+  prove every other in trial.bids { other.bidder == :you or @bid_of(other.bidder) == other }
+  prove every other in trial.bids { other.bidder == :you or @bids.has(other) }
   trial.leader() == bid.bidder
 }
 

@@ -28,12 +28,18 @@ pub spec fn is_true_value(
   expected: Int,
 ) -> Bool {
   bid = valuation.bid
-  price = noon_price(expected, chain.stakes.size)
-  promised = max(price - bid.cash, 0) * bid.share / 100
-  as_buyer = if dealer == bid.bidder { price - promised } else { 0 }
   valuation.now == due_to(dealer, chain.stakes, 0, bid.cash)
-    and valuation.promised == promised
-    and valuation.at_noon == as_buyer + due_to(dealer, chain.stakes, bid.cash, promised)
+    and valuation.promised == promised_by(bid, noon_price(expected, chain.stakes.size))
+    and valuation.at_noon == due_at_noon(chain, dealer, expected, bid)
+}
+
+spec fn promised_by(bid: Bid, price: Int) -> Int { max(price - bid.cash, 0) * bid.share / 100 }
+
+spec fn due_at_noon(chain: Chain, dealer: Dealer, expected: Int, bid: Bid) -> Int {
+  price = noon_price(expected, chain.stakes.size)
+  promised = promised_by(bid, price)
+  as_buyer = if dealer == bid.bidder { price - promised } else { 0 }
+  as_buyer + due_to(dealer, chain.stakes, bid.cash, promised)
 }
 
 // What the promises leave the dealer if the curio stays where it is until noon.
@@ -114,6 +120,17 @@ table faith(seller: Dealer) -> Percent {
   :osip  => 80
   :fen   => 90
   :you   => 100
+}
+
+// What a bid is worth to the owner, who counts only part of the coins that come at noon.
+pub spec fn worth_to_owner(chain: Chain, expected: Int, bid: Bid) -> Int {
+  owner = chain.owner()
+  at_noon = due_at_noon(chain, owner, expected, bid)
+  due_to(owner, chain.stakes, 0, bid.cash) + at_noon * faith(owner) / 100
+}
+
+pub spec fn worth_of_keeping(chain: Chain, expected: Int) -> Int {
+  due_if_unsold(chain, chain.owner(), expected) * faith(chain.owner()) / 100
 }
 
 // A seller's view of an auction. It decides the sale, and is kept to be shown afterward.
