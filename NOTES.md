@@ -8,7 +8,9 @@
   loss, and the older promise takes its cut only of the rest.
 - **When is "afterward"?** Here a valuation can be seen as soon as its lot closes. It shows the
   price that the seller expected, but not whether that was knowledge or a guess. A sharp player
-  can still work out who knows whom, since a later rumour may rule a guess out.
+  can still work out who knows whom, since a later rumour may rule a guess out. That names every
+  friend by 11 o'clock in about a third of mornings. Holding `why` back until noon would close
+  this route, though bids and hints would still give clues.
 
 ## What must always hold
 1. The payments from a sale add up exactly to its price.
@@ -34,7 +36,12 @@
   Fen 90%. Of bids that it values equally, the earlier wins.
 - As buyers, Marta likes to promise 10%, Osip 30% and Fen 50%. They go up to 70% when short of cash.
 - The player has three tries on a lot. A new bid replaces the old one, and rivals may answer each.
-  A bid that's behind draws a hint if a try is left. A line that's refused costs no try.
+  A bid that's behind as it's made draws a hint if a try is left. A line that's refused costs no
+  try.
+- Cuts are rounded down, so a seller now and then values a little less cash a coin higher, and a
+  hint may name less than the player bid.
+- What `weigh` says that buying would gain is measured against the curio staying where it is until
+  noon, so it leaves out what the player's older promises would have brought anyway.
 - A dealer who's asked for terms agrees if it expects to gain 6 coins, and leaves the lot, with its
   bid, if it expects to lose more than 20.
 - The end of input plays the morning out and prints the report. `quit` leaves without it.
