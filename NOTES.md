@@ -1,16 +1,11 @@
 # Notes
 
 ## Open questions
-- **May a computer seller turn down every bid?** SPEC.md says that it accepts the bid it values
-  most. Here keeping the curio counts as the seller's own bid, and loses ties. Otherwise one coin
-  would buy anything whenever the rivals were short of cash.
-- **Is a share that reaches a dealer who sold at a loss a profit?** Here it first makes up the
-  loss, and the older promise takes its cut only of the rest.
-- **When is "afterward"?** Here a valuation can be seen as soon as its lot closes. It shows the
-  price that the seller expected, but not whether that was knowledge or a guess. A sharp player
-  can still work out who knows whom, since a later rumour may rule a guess out. That names every
-  friend by 11 o'clock in about a third of mornings. Holding `why` back until noon would close
-  this route, though bids and hints would still give clues.
+- **May a dealer who has just paid for a promise lower its bid?** The ticket says that bidding goes
+  on from the new purses. Here its standing bid stays, but its next one is worked out from the
+  lighter purse. So a "raise" or a counter can have less cash than the bid that it replaces.
+- **Can a deal be weighed while its curio is on the block?** The ticket lets `weigh` off only the
+  spare cash and the offers, so here it's refused, as the deal would be.
 
 ## What must always hold
 1. The payments from a sale add up exactly to its price.
@@ -22,6 +17,11 @@
 5. A computer seller takes the bid that it values most, counting the whole chain, and the valuation
    that it shows me is the one that it used.
 6. A computer dealer knows only its own collector's price.
+7. A standing promise has exactly one holder, who gets all its cuts, and changing hands never changes
+   what it takes from a payment.
+8. A deal's payments add up exactly to its price, and the closing report still traces every coin.
+9. A dealer makes only a deal that it values above no deal, by its own knowledge, and shows the
+   values that it used.
 
 ## Other rules
 - Everyone starts with 150 coins and one curio, and knows the collector of a different curio.
@@ -32,6 +32,11 @@
 - A dealer who doesn't know the collector guesses afresh each hour, anywhere within the rumour.
 - A bid may have no cash, and its share is 0% to 100%. The bidder needs all of the cash in hand.
 - Profit is counted for each spell of ownership, so buying a curio back cancels no promise.
+- A share that reaches a dealer who sold at a loss first makes up that loss, and the older promise
+  takes its cut only of the rest.
+- A computer seller may turn down every bid. Keeping the curio counts as its own bid, and loses ties.
+- A valuation can be seen as soon as its lot closes. It shows the price that the seller expected, but
+  not whether that was knowledge or a guess, though a later rumour may rule a guess out.
 - A computer seller counts only part of the coins that would come at noon: Marta 70%, Osip 80% and
   Fen 90%. Of bids that it values equally, the earlier wins.
 - As buyers, Marta likes to promise 10%, Osip 30% and Fen 50%. They go up to 70% when short of cash.
@@ -46,3 +51,33 @@
   bid, if it expects to lose more than 20.
 - The end of input plays the morning out and prints the report. `quit` leaves without it.
 - Dealers who tie for the fullest purse share the win.
+
+### Deals in promises
+- A promise has the number of the lot that made it. Its payer is that lot's buyer, and its first
+  holder is the seller.
+- A deal is for cash, 0 or more. It isn't a resale, so the collector pays no more.
+- For a first holder, the price counts like other coins from that spell of ownership. It first makes
+  up a loss, and older promises take their cuts in turn.
+- A later holder keeps the cuts whole, and the whole price if it sells, so nothing more reaches the
+  older promises. They still stand, and can be traded. A first holder who buys back is a later holder.
+- A promise that its payer buys ends for good, and is listed no more. `market` leaves out a curio that
+  has no standing promise.
+- What a buyer pays for a promise is no part of any curio's cost, so it lowers no share that it owes.
+- Dealers make no offers. One values the deal, and no deal, as the change in its purse now plus its
+  usual part, rounded down, of all that it would keep from that curio at noon. It goes by the price
+  that it expects this hour, with no further resale.
+- If the deal is worth more, it agrees at the player's price and shows both values. Otherwise it names
+  the best price for the player that it would agree to and the buyer can spare, or says "No deal."
+- The player has three offers an hour, and unused ones lapse. Each answered offer uses one, and none
+  uses a try. A dealer who has walked off a lot still answers.
+- A buyer can spare its purse less the cash in its standing bid. It needs the whole price, even if
+  some would come back.
+- An offer is refused, and changes nothing, for the first of these that applies: it's malformed or
+  noon has come; no such promise stands; the player is selling one that they don't hold, or buying one
+  that they do; its curio is on the block; no offer is left; the buyer can't spare the price.
+- `weigh buy` and `weigh sell` are free, and need no spare cash or offer left.
+- `book` lists every standing promise by number, 0% ones too, with its cut at noon if nothing more is
+  sold. Then it gives the player's purse at noon on that footing, and the offers left.
+- Payouts, listed promises, bids, hints, `weigh` and `why` follow each promise to its holder.
+- The closing report lists each deal in order under its curio, and counts its price under Bought and
+  Sold.
