@@ -31,6 +31,40 @@ test "a dealer who buys a curio back is paid for both stakes" {
   expect kept_by(chain.pay(180), :marta) == 110
 }
 
+test "a first holder's price makes up a loss, and then pays the older promises" {
+  (price, shares) = each((0, [0, 0]), (20, [0, 20]), (31, [5, 26]))
+  var chain = resold_for(20)
+  expect kept(chain.sell_promise(2, :you, price)) == shares
+  expect chain.holder(2) == :you and chain.owner() == :fen and chain.resales() == 2
+}
+
+test "a later holder keeps the cuts and the price whole, even if it was the first holder" {
+  var chain = resold_for(60)
+  _ = chain.sell_promise(2, :you, 10)
+  expect kept_by(chain.pay(140), :you) == 20
+
+  expect kept_by(chain.sell_promise(2, :osip, 30), :you) == 30
+  expect split(chain, 80) == [0, 20, 60] and chain.holder(2) == :osip
+}
+
+test "a price for a newer promise pays an older one's new holder" {
+  var chain = resold_for(60)
+  _ = chain.sell_promise(1, :you, 5)
+  expect kept_by(chain.sell_promise(2, :marta, 30), :you) == 15
+}
+
+test "a promise that its payer buys ends, and the older ones still stand" {
+  var chain = resold_for(60)
+  expect kept(chain.sell_promise(2, :fen, 10)) == [5, 5]
+  expect [0, 1, 2, 3].map(place => chain.holder(place)) == [none, :marta, none, none]
+  expect split(chain, 140) == [0, 0, 140]
+}
+
+test "the largest price fits on top of what a stake has had already" {
+  var chain = resold_for(60)
+  expect kept(chain.sell_promise(2, :you, Size.largest())).sum() == Size.largest()
+}
+
 type Price = Int where 0 <= it <= 300
 
 test "matches a model that counts out one coin at a time" (sales: List<(Dealer, Price, Percent)>) {

@@ -70,8 +70,8 @@ fn stalls(morning: Morning, hour: Hour) -> List<Text> {
 pub fn survey(morning: Morning, hour: Hour) -> List<Text> {
   var lines = stalls(morning, hour)
   for curio in Curio.all {
-    chain = morning.market.chain(curio)
-    if chain.resales() > 0 { lines += ["Promises on the {curio.name}:"] + promises(chain) }
+    standing = promises(morning.market.chain(curio))
+    if not standing.is_empty() { lines += ["Promises on the {curio.name}:"] + standing }
   }
 
   lines

@@ -11,12 +11,12 @@ pub fn indented_table(rows: [List<Text>], alignments: [Align]) -> List<Text> {
   unicode.format_table(rows, alignments).lines().map(line => "  {line}")
 }
 
-// Lists the promises on a curio in the order that they're paid.
+// Lists the standing promises on a curio in the order that they're paid.
 pub fn promises(chain: Chain) -> List<Text> {
   var lines = List<Text>()
   for at in reverse 1..chain.stakes.size {
+    creditor = chain.holder(at) else continue
     stake = chain.stakes[at]
-    creditor = chain.stakes[at - 1].dealer
     basis = if stake.shortfall() > 0 {
       "anything over {stake.shortfall()}"
     } else {
