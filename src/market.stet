@@ -1,6 +1,8 @@
 // The purses, the curios and the ledger. Coins only move here.
 import ./cast { Curio, Dealer }
-import ./chain { Bid, Chain, Coins, Payment, goes_down, has_terms, honours, is_bound_by, takings }
+import ./chain {
+  Bid, Chain, Coins, Payment, goes_down, has_terms, honours, is_bound_by, is_paid_out, takings,
+}
 
 pub const starting_purse = 150
 
@@ -8,7 +10,13 @@ pub type Hour = Int where 8 <= it <= 12
 pub const opening: Hour = 8
 pub const noon: Hour = 12
 
-pub type Buyer = dealer(Bid) | collector(Coins)
+// `number` is the lot that made the promise, and `place` is where it is in the curio's chain.
+pub data Promise { number: Size, curio: Curio, place: Size, payer: Dealer, holder: Dealer }
+
+// The sale of a promise by its holder.
+pub data Deal { promise: Promise, buyer: Dealer, price: Coins }
+
+pub type Buyer = dealer(Bid) | collector(Coins) | of_promise(Deal)
 
 pub data Sale { hour: Hour, curio: Curio, buyer: Buyer, payments: List<Payment> }
 
@@ -18,11 +26,16 @@ pub fn Sale.price(self) -> Coins {
   match @buyer {
     :dealer(bid) => bid.cash
     :collector(price) => price
+    :of_promise(deal) => deal.price
   }
 }
 
 pub fn Sale.paid_by(self, dealer: Dealer) -> Coins {
-  if @buyer is :dealer(bid) and bid.bidder == dealer { bid.cash } else { 0 }
+  match @buyer {
+    :dealer(bid) => if bid.bidder == dealer { bid.cash } else { 0 }
+    :collector(_) => 0
+    :of_promise(deal) => if deal.buyer == dealer { deal.price } else { 0 }
+  }
 }
 
 pub fn Sale.paid_by_collector(self) -> Coins {
@@ -47,7 +60,7 @@ spec fn has_promises(chain: Chain, bids: [Bid]) -> Bool {
 pub type Market { purses: [Coins; 4], chains: [Chain; 4], pub readonly sales: List<Sale> = [] }
   // The payments from each sale add up to its price.
   claim every sale in @sales { sale.payments.sum(payment => payment.kept) == sale.price() }
-  // Each price reached the seller, and each cut reached the owner before.
+  // Each price reached the seller, and each cut reached its promise's holder.
   claim every sale in @sales { goes_down(sale.payments, sale.price()) }
   // The promises on a curio are just those in the ledger, so none is dropped or changed.
   claim every curio: Curio {
@@ -126,6 +139,44 @@ pub fn Market.sell_to_collector(edit self, curio: Curio, price: Coins) -> Sale {
   payments = @chains[Int(curio)].pay(price)
   credit(edit @purses, payments)
   sale = Sale { hour: noon, curio, buyer: :collector(price), payments }
+  @sales.push(sale)
+  sale
+}
+
+// The promise hasn't ended, and has the payer and the holder that it's said to have.
+pub spec fn stands_on(promise: Promise, chain: Chain) -> Bool {
+  chain.holder(promise.place) == promise.holder
+    and chain.stakes[promise.place].dealer == promise.payer
+}
+
+// A buyer needs the whole price in hand, even if an older promise would bring some of it back.
+pub spec fn Market.can_make(self, deal: Deal) -> Bool {
+  stands_on(deal.promise, @chain(deal.promise.curio))
+    and deal.buyer != deal.promise.holder
+    and deal.price <= @purse(deal.buyer)
+    and not @is_collected(deal.promise.curio)
+}
+
+pub fn Market.sell_promise(edit self, hour: Hour, deal: Deal) -> Sale {
+  proved require @can_make(deal)
+  spec curio = deal.promise.curio
+  claim @sales == old @sales + [result] and result.buyer == :of_promise(deal)
+  claim result.hour == hour and result.curio == curio and result.seller() == deal.promise.holder
+  claim is_paid_out(result.payments, deal.price, (old self).chain(curio), @chain(curio))
+  claim every dealer: Dealer {
+    @purse(dealer)
+      == (old self).purse(dealer) + takings(result.payments, dealer) - result.paid_by(dealer)
+  }
+
+  claim every other: Curio {
+    if other != curio { @chain(other) == (old self).chain(other) }
+  }
+
+  promise = deal.promise
+  payments = @chains[Int(promise.curio)].sell_promise(promise.place, deal.buyer, deal.price)
+  @purses[Int(deal.buyer)] -= deal.price
+  credit(edit @purses, payments)
+  sale = Sale { hour, curio: promise.curio, buyer: :of_promise(deal), payments }
   @sales.push(sale)
   sale
 }

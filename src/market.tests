@@ -18,3 +18,15 @@ test "a bid needs the cash in hand, and can't be for your own curio" {
   expect not market.can_bid(:vase, Bid { bidder: :you, cash: 151, share: 0 })
   expect not market.can_bid(:vase, Bid { bidder: :marta, cash: 1, share: 0 })
 }
+
+test "a deal moves its price from the buyer's purse down the chain, and isn't a resale" {
+  var market = new_market()
+  _ = market.sell(8, :vase, Bid { bidder: :osip, cash: 40, share: 50 })
+  _ = market.sell(9, :vase, Bid { bidder: :fen, cash: 60, share: 25 })
+  promise = Promise { number: 5, curio: :vase, place: 2, payer: :fen, holder: :osip }
+  _ = market.sell_promise(9, Deal { promise, buyer: :you, price: 15 })
+  expect market.purses == [135, 207, 168, 90] and market.chain(:vase).resales() == 2
+
+  _ = market.sell_to_collector(:vase, 140)
+  expect market.purses == [155, 207, 168, 210]
+}

@@ -22,7 +22,8 @@ pub type Morning {
 }
   claim @collectors.size == Curio.all.size
   // No collector comes before the last lot has closed.
-  claim @outcomes.size >= lot_count or every sale in @market.sales { sale.buyer is :dealer(_) }
+  claim @outcomes.size >= lot_count
+    or every sale in @market.sales { sale.buyer is not :collector(_) }
 
 pub fn Morning.new(seed: u64) -> Morning {
   var rng = random.new(seed)

@@ -1,7 +1,7 @@
 // The closing report, which traces every coin from the ledger.
 import ./cast { Curio, Dealer }
 import ./market { Market, Sale, starting_purse }
-import ./wording { coins, indented_table, payout, terms }
+import ./wording { coins, deal_terms, indented_table, payout, terms }
 
 pub fn closing(market: Market) -> List<Text> {
   var lines: List<Text> = ["", "=== Closing report ==="]
@@ -28,12 +28,13 @@ pub fn closing(market: Market) -> List<Text> {
 }
 
 fn headline(sale: Sale) -> Text {
-  deal = match sale.buyer {
-    :dealer(bid) => "{bid.bidder.object} for {terms(bid)}"
-    :collector(price) => "{sale.curio.collector} for {price}"
+  sold = match sale.buyer {
+    :dealer(bid) => "it to {bid.bidder.object} for {terms(bid)}"
+    :collector(price) => "it to {sale.curio.collector} for {price}"
+    :of_promise(deal) => deal_terms(deal)
   }
 
-  "{sale.hour}:00 {sale.seller().subject} sold it to {deal}."
+  "{sale.hour}:00 {sale.seller().subject} sold {sold}."
 }
 
 fn accounts(market: Market) -> List<Text> {

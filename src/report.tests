@@ -1,4 +1,5 @@
 import ./chain { Bid }
+import ./market { Deal, Promise }
 
 fn new_market() -> Market { Market([:marta, :you, :osip, :fen]) }
 
@@ -47,6 +48,39 @@ test "the report traces a profit, a loss and a leftover" {
       Each cut was rounded down, and the leftover stayed with its payer.
 
     You won the morning with 298 coins.
+    """
+}
+
+test "the report lists deals in order under their curio, and counts them as bought and sold" {
+  var market = new_market()
+  _ = market.sell(8, :vase, Bid { bidder: :osip, cash: 40, share: 50 })
+  _ = market.sell(9, :vase, Bid { bidder: :fen, cash: 60, share: 25 })
+  newer = Promise { number: 5, curio: :vase, place: 2, payer: :fen, holder: :osip }
+  _ = market.sell_promise(9, Deal { promise: newer, buyer: :you, price: 15 })
+  _ = market.sell_promise(10, Deal {
+    promise: Promise { ..newer, holder: :you },
+    buyer: :fen,
+    price: 18,
+  })
+
+  _ = market.sell_to_collector(:vase, 140)
+
+  lines = closing(market)
+  expect lines[9..16].join("\n") == """
+      9:00 Osip sold promise 5 to you for 15.
+        Osip got 15, paid Marta 7 (50% of 15 profit) and kept 8.
+        Marta got 7 and kept it all.
+      10:00 You sold promise 5 to Fen for 18, which ends it.
+        You got 18 and kept it all.
+      12:00 Fen sold it to Countess Orlova for 140.
+        Fen got 140 and kept it all.
+    """
+  expect accounts(market).join("\n") == """
+             At dawn  - Bought  + Sold  + Shares in  - Shares out  = At noon
+      Fen        150        78     140            0             0        212
+      Marta      150         0      40           17             0        207
+      Osip       150        40      75            0            17        168
+      You        150        15      18            0             0        153
     """
 }
 

@@ -1,11 +1,17 @@
 // Phrases that several screens share.
 import unicode { Align }
 import ./chain { Bid, Chain, Payment }
-import ./market { Sale }
+import ./market { Deal, Sale }
 
 pub fn terms(bid: Bid) -> Text { "{bid.cash} + {bid.share}%" }
 
 pub fn coins(count: Int) -> Text { count.with_noun("coin", "coins") }
+
+// Says what a deal sold, to whom and for how much.
+pub fn deal_terms(deal: Deal) -> Text {
+  ending = if deal.buyer == deal.promise.payer { ", which ends it" } else { "" }
+  "promise {deal.promise.number} to {deal.buyer.object} for {deal.price}{ending}"
+}
 
 pub fn indented_table(rows: [List<Text>], alignments: [Align]) -> List<Text> {
   unicode.format_table(rows, alignments).lines().map(line => "  {line}")
