@@ -5,7 +5,7 @@ import ./chain { Bid, Coins, Percent }
 // These change the game.
 pub type Move = bid(Bid) | ask(Bid) | accept(Dealer) | pass | wait_for_noon
 
-pub type Command = move(Move) | weigh(Bid) | why(Int?) | market | help | quit | blank
+pub type Command = move(Move) | weigh(Bid) | why(Int?) | market | book | help | quit | blank
 
 // A line that can't be understood or obeyed. It leaves the game as it was.
 pub data Refusal { message: Text }
@@ -27,6 +27,7 @@ pub fn parse(line: Str) -> Command {
     ["noon"] => :move(:wait_for_noon)
     ["weigh", ..] => :weigh(parse_terms(:you, words[1..]))
     ["market"] => :market
+    ["book"] => :book
     ["why"] => :why(none)
     ["why", lot] => :why(lot.to_int() else fail Refusal { message: "Give a lot, as in why 3." })
     ["help"] | ["?"] => :help

@@ -17,6 +17,15 @@ pub fn Forecast.new(prices: [Coins], figure: fn(Coins) -> Int) -> Forecast {
   }
 }
 
+// Adds figures to a sure amount. Each must depend on a different collector's price, or the ends of
+// the range might not be able to happen.
+pub fn Forecast.total(amount: Int, figures: [Forecast]) -> Forecast {
+  Forecast {
+    least: amount + figures.sum(figure => figure.least),
+    most: amount + figures.sum(figure => figure.most),
+  }
+}
+
 pub Forecast is Shown {
   fn text(self) -> Text {
     if @least == @most { "{@least}" } else { "{@least} to {@most}" }

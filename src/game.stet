@@ -111,6 +111,7 @@ fn Game.obey(edit self, line: Str) {
     :why(number) => @explain(number)
     :weigh(bid) => @say(screens.weighing(@morning, @current_block().lot, bid))
     :market => @output += screens.survey(@morning, @current_block().lot.hour)
+    :book => @output += screens.book(@morning, @current_block().lot.hour)
     :help => @say(screens.help)
     :quit => @has_quit = true
     :blank => {}

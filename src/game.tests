@@ -139,6 +139,7 @@ test "a refused move changes nothing, and costs no try" {
     ("keep", "ask marta 1", "The clock isn't yours to sell."),
     ("keep", "why not", "Give a lot"),
     ("noon", "bid 10", "The trading is over."),
+    ("noon", "book", "The trading is over."),
     ("noon", "noon", "The trading is over."),
   )
   var game = new_game()
@@ -178,6 +179,19 @@ test "weighing terms and looking around are free" {
   _ = game.reply("ask osip 30 5")
   expect game.reply("weigh 100 50").contains("would gain you -20 to 70.")
   expect game.reply("market").contains("vase:\n  Osip must give you 5% of anything over 30.")
+}
+
+test "the book numbers promises by their lots, and lists one for 0%" {
+  var game = new_game()
+  for line in ["keep", "bid 150 0"] { _ = game.reply(line) }
+  untouched = copy game
+
+  // The vase would bring you 60 to 220, and the clock 80 to 240.
+  expect game.reply("book").starts_with("""
+      #2 clock: You must give Fen 0% of anything over 150 (0 at noon).
+    If nothing more is sold, you'll have 140 to 460 at noon.
+    """)
+  expect game == untouched
 }
 
 test "buying a curio back can gain least or most in the middle of the rumour" {

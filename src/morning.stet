@@ -4,7 +4,7 @@ import ./auction { Auction }
 import ./cast { Curio, Dealer }
 import ./chain { Bid }
 import ./collectors { Collector, sounds_alike, strangers_go_by_rumour }
-import ./market { Hour, Market, Sale, noon, opening }
+import ./market { Hour, Market, Promise, Sale, noon, opening, stands_on }
 import ./tactics { Bidder }
 import ./valuation { Appraisal, weighs }
 
@@ -57,6 +57,23 @@ pub fn Morning.lot(self) -> Lot? {
 
   per_hour = Curio.all.size
   Lot { number: done + 1, hour: opening + done / per_hour, curio: Curio.all[done % per_hour] }
+}
+
+// Returns the promise that a closed lot made, if it still stands.
+fn Morning.promise_from(self, outcome: Outcome) -> Promise? {
+  sale = try outcome.sale
+  chain = @market.chain(sale.curio)
+  place = sale.payments.size  // The buyer's stake came next after those that the sale paid.
+  holder = try chain.holder(place)
+  payer = chain.stakes[place].dealer
+  Promise { number: outcome.lot.number, curio: sale.curio, place, payer, holder }
+}
+
+// Returns the standing promises, by number.
+pub fn Morning.promises(self) -> List<Promise> {
+  claim every promise in result { stands_on(promise, @market.chain(promise.curio)) }
+
+  @outcomes.filter_map(outcome => @promise_from(outcome))
 }
 
 // The auction is for the lot that's due, with the curio's real chain, and the player can pay any

@@ -83,6 +83,7 @@ fn Morning.with_other_secrets(self, hour: Hour, edit rng: random.Rng) -> Morning
 fn Morning.shown_for(self, lot: Lot, bids: [Bid]) -> List<Text> {
   screens.lot_opening(self, lot)
     + screens.survey(self, lot.hour)
+    + screens.book(self, lot.hour)
     + screens.offers(self, lot, bids)
     + [screens.weighing(self, lot, Bid { bidder: :you, cash: 40, share: 50 })]
 }

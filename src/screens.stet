@@ -5,8 +5,8 @@ import ./collectors { fame_bonus, with_fame }
 import ./forecast { Forecast }
 import ./market { Hour, Sale }
 import ./morning { Lot, Morning, Outcome, lot_count }
-import ./valuation { Appraisal, bidder_gain, value_bid, value_unsold }
-import ./wording { indented_table, payout, promises, terms }
+import ./valuation { Appraisal, bidder_gain, cut_if_unsold, value_bid, value_unsold }
+import ./wording { indented_table, obligation, payout, promises, terms }
 
 pub const introduction = """
   You, Marta, Osip and Fen each have a curio. Every hour all four go on the block.
@@ -31,6 +31,7 @@ pub const help = """
   On any lot:
     weigh 60 25    work out what those terms would bring you, without using a try
     market         see the rumours, the purses and every promise
+    book           see the promises by number, and what they'd bring at noon
     why, why 3     see how the seller valued the bids on the last lot, or on lot 3
     noon           pass on everything until the collectors come
     quit           go home now
@@ -77,6 +78,25 @@ pub fn survey(morning: Morning, hour: Hour) -> List<Text> {
   lines
 }
 
+pub fn book(morning: Morning, hour: Hour) -> List<Text> {
+  lines = morning.promises().map(promise => {
+    chain = morning.market.chain(promise.curio)
+    known = known_to_player(morning, promise.curio, hour)
+    cut = Forecast(known, price => cut_if_unsold(chain, promise.place, price))
+    owed = obligation(chain.stakes[promise.place], promise.holder)
+    "  #{promise.number} {promise.curio.name}: {owed} ({cut} at noon)."
+  })
+
+  takings = Curio.all.map(curio => takings_if_unsold(morning, curio, hour))
+  purse = Forecast.total(morning.market.purse(:you), takings)
+  lines + ["If nothing more is sold, you'll have {purse} at noon."]
+}
+
+fn takings_if_unsold(morning: Morning, curio: Curio, hour: Hour) -> Forecast {
+  chain = morning.market.chain(curio)
+  Forecast(known_to_player(morning, curio, hour), price => value_unsold(chain, :you, price))
+}
+
 pub fn lot_opening(morning: Morning, lot: Lot) -> List<Text> {
   var lines = List<Text>()
   if lot.curio == Curio.all[0] {
@@ -103,9 +123,7 @@ pub fn offers(morning: Morning, lot: Lot, bids: [Bid]) -> List<Text> {
 
   if bids.is_empty() { lines.push("Nobody bids.") }
 
-  chain = morning.market.chain(lot.curio)
-  known = known_to_player(morning, lot.curio, lot.hour)
-  kept = Forecast(known, price => value_unsold(chain, :you, price))
+  kept = takings_if_unsold(morning, lot.curio, lot.hour)
   lines + ["Keeping it until noon would leave you {kept}."]
 }
 

@@ -107,6 +107,11 @@ pub fn value_unsold(chain: Chain, dealer: Dealer, expected: Coins) -> Int {
   kept_by(noon_payments(chain, expected), dealer)
 }
 
+// Returns what the promise at this place takes if the curio stays where it is until noon.
+pub fn cut_if_unsold(chain: Chain, place: Size, expected: Coins) -> Coins {
+  noon_payments(chain, expected)[place].cut
+}
+
 // Returns how much better off the bidder is by winning than if the curio stays unsold.
 pub fn bidder_gain(chain: Chain, expected: Coins, bid: Bid) -> Int {
   won = value_bid(chain, bid.bidder, expected, bid).total() - bid.cash

@@ -1,6 +1,7 @@
 // Phrases that several screens share.
 import unicode { Align }
-import ./chain { Bid, Chain, Payment }
+import ./cast { Dealer }
+import ./chain { Bid, Chain, Payment, Stake }
 import ./market { Deal, Sale }
 
 pub fn terms(bid: Bid) -> Text { "{bid.cash} + {bid.share}%" }
@@ -17,19 +18,18 @@ pub fn indented_table(rows: [List<Text>], alignments: [Align]) -> List<Text> {
   unicode.format_table(rows, alignments).lines().map(line => "  {line}")
 }
 
+// Says what a stake still owes the holder of its promise.
+pub fn obligation(stake: Stake, holder: Dealer) -> Text {
+  basis = if stake.shortfall() > 0 { "anything over {stake.shortfall()}" } else { "anything more" }
+  "{stake.dealer.subject} must give {holder.object} {stake.share}% of {basis}"
+}
+
 // Lists the standing promises on a curio in the order that they're paid.
 pub fn promises(chain: Chain) -> List<Text> {
   var lines = List<Text>()
   for at in reverse 1..chain.stakes.size {
-    creditor = chain.holder(at) else continue
-    stake = chain.stakes[at]
-    basis = if stake.shortfall() > 0 {
-      "anything over {stake.shortfall()}"
-    } else {
-      "anything more"
-    }
-
-    lines.push("  {stake.dealer.subject} must give {creditor.object} {stake.share}% of {basis}.")
+    holder = chain.holder(at) else continue
+    lines.push("  {obligation(chain.stakes[at], holder)}.")
   }
 
   lines
