@@ -2,10 +2,22 @@
 import ./cast { Dealer }
 import ./chain { Bid, Coins, Percent }
 
+// The player is buying the promise with this number, or else selling it to `buyer`.
+pub data Offer { number: Int, buyer: Dealer, price: Coins }
+
 // These change the game.
 pub type Move = bid(Bid) | ask(Bid) | accept(Dealer) | pass | wait_for_noon
 
-pub type Command = move(Move) | weigh(Bid) | why(Int?) | market | book | help | quit | blank
+pub type Command =
+  | move(Move)
+  | weigh(Bid)
+  | weigh_offer(Offer)
+  | why(Int?)
+  | market
+  | book
+  | help
+  | quit
+  | blank
 
 // A line that can't be understood or obeyed. It leaves the game as it was.
 pub data Refusal { message: Text }
@@ -25,6 +37,7 @@ pub fn parse(line: Str) -> Command {
     ["ask"] | ["accept"] => fail Refusal { message: which_rival }
     ["pass"] | ["p"] | ["keep"] => :move(:pass)
     ["noon"] => :move(:wait_for_noon)
+    ["weigh", "buy" | "sell", ..] => :weigh_offer(parse_offer(words[1..]))
     ["weigh", ..] => :weigh(parse_terms(:you, words[1..]))
     ["market"] => :market
     ["book"] => :book
@@ -51,9 +64,31 @@ fn parse_terms(bidder: Dealer, words: [Str]) -> Bid {
   }
 }
 
-fn parse_cash(word: Str) -> Coins {
+fn parse_offer(words: [Str]) -> Offer {
+  match words {
+    ["buy", number, price] => Offer {
+      number: parse_promise(number),
+      buyer: :you,
+      price: parse_cash(price, "buy 3 40"),
+    }
+    ["sell", number, name, price] => Offer {
+      number: parse_promise(number),
+      buyer: parse_rival(name),
+      price: parse_cash(price, "sell 3 fen 40"),
+    }
+    else => fail Refusal { message: how_to_offer }
+  }
+}
+
+const how_to_offer = "Give the promise's number and a price, as in buy 3 40 or sell 3 fen 40."
+
+fn parse_promise(word: Str) -> Int { word.to_int() else fail Refusal { message: how_to_offer } }
+
+fn parse_cash(word: Str, example: Str = "60 25%") -> Coins {
   if word.to_int() is some(number) and Coins.of(number) is some(cash) { return cash }
-  fail Refusal { message: "Cash is a whole number of coins that a purse could hold, as in 60 25%." }
+  fail Refusal {
+    message: "Cash is a whole number of coins that a purse could hold, as in {example}.",
+  }
 }
 
 fn parse_share(word: Str) -> Percent {

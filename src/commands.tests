@@ -20,6 +20,26 @@ test "terms that are out of range or out of order are refused" {
   expect parse("bid {terms}") fails Refusal { .. }
 }
 
+test "an offer names a promise, a buyer and a price" {
+  expect parse("weigh buy 3 40") == :weigh_offer(Offer { number: 3, buyer: :you, price: 40 })
+  expect parse("Weigh SELL 3 Fen 0") == :weigh_offer(Offer { number: 3, buyer: :fen, price: 0 })
+}
+
+test "a malformed offer is refused" {
+  offer = each(
+    "buy",
+    "buy 3",
+    "buy x 40",
+    "buy 3 -1",
+    "buy 3 40%",
+    "buy 3 fen 40",
+    "sell 3 40",
+    "sell 3 you 40",
+    "sell 3 fen 40 5",
+  )
+  expect parse("weigh {offer}") fails Refusal { .. }
+}
+
 test "any line is either understood or refused" (line: Text) {
   _ = parse(line) catch _ { :blank }
 }

@@ -2,12 +2,12 @@
 import ./auction { Auction }
 import ./cast { Dealer }
 import ./chain { Bid }
-import ./commands { Move, Refusal }
+import ./commands { Move, Offer, Refusal }
+import ./market { Deal, Market }
 import ./morning { Lot, Morning }
 import ./report
 import ./screens
 import ./wording { coins, terms }
-import ./market { Market }
 
 const tries_per_lot = 3
 
@@ -110,6 +110,10 @@ fn Game.obey(edit self, line: Str) {
     :move(move) => @play(move)
     :why(number) => @explain(number)
     :weigh(bid) => @say(screens.weighing(@morning, @current_block().lot, bid))
+    :weigh_offer(offer) => {
+      lot = @current_block().lot
+      @say(screens.deal_weighing(@morning, lot.hour, @deal_for(lot, offer)))
+    }
     :market => @output += screens.survey(@morning, @current_block().lot.hour)
     :book => @output += screens.book(@morning, @current_block().lot.hour)
     :help => @say(screens.help)
@@ -133,6 +137,26 @@ fn Game.explain(edit self, number: Int?) {
 
 fn Game.current_block(self) -> Block {
   @block else fail Refusal { message: "The trading is over." }
+}
+
+// Returns the deal that the player means, if that promise can change hands during this lot.
+fn Game.deal_for(self, lot: Lot, offer: Offer) -> Deal {
+  Offer { number, buyer, price } = offer
+  promise = @morning.promises().first_where(each => each.number == number)
+    else fail Refusal { message: "There's no promise {number}." }
+  if buyer == :you and promise.holder == :you {
+    fail Refusal { message: "Promise {number} is yours already." }
+  }
+
+  if buyer != :you and promise.holder != :you {
+    fail Refusal { message: "Promise {number} isn't yours to sell." }
+  }
+
+  if promise.curio == lot.curio {
+    fail Refusal { message: "The {lot.curio.name} is on the block. Wait until its lot closes." }
+  }
+
+  Deal { promise, buyer, price }
 }
 
 // A move works on a copy of the block, and either puts that back or opens the next lot.

@@ -140,6 +140,9 @@ test "a refused move changes nothing, and costs no try" {
     ("keep", "why not", "Give a lot"),
     ("noon", "bid 10", "The trading is over."),
     ("noon", "book", "The trading is over."),
+    ("keep", "weigh buy 1 5", "There's no promise 1."),
+    ("accept osip", "weigh buy 1 5", "Promise 1 is yours already."),
+    ("noon", "weigh buy 2 5", "The trading is over."),
     ("noon", "noon", "The trading is over."),
   )
   var game = new_game()
@@ -194,6 +197,17 @@ test "the book numbers promises by their lots, and lists one for 0%" {
   expect game == untouched
 }
 
+test "weighing a deal is free, and needs no spare cash" {
+  var game = new_game()
+  for line in ["accept osip", "pass"] { _ = game.reply(line) }
+  untouched = copy game
+
+  // Osip owes you 0 to 87 at noon, and Marta owes Fen 0 to 52.
+  expect game.reply("weigh sell 1 osip 71").contains("by 71 now, and by -16 to 71 in all by noon.")
+  expect game.reply("weigh buy 2 500").contains("by -500 now, and by -500 to -448 in all by noon.")
+  expect game == untouched
+}
+
 test "buying a curio back can gain least or most in the middle of the rumour" {
   (weighed, gain) = each(("10 70", "27 to 38"), ("0 60", "38 to 49"), ("120 100", "12 to 13"))
   var game = new_game()
@@ -207,6 +221,19 @@ test "the largest cash that can be typed can be weighed on any lot" {
   var game = new_game()
   while game.block is not none {
     expect game.reply("weigh {Size.largest()} 100").contains("noon")
+    for promise in game.morning.promises() {
+      offer = if promise.holder == :you {
+        "sell {promise.number} fen"
+      } else {
+        "buy {promise.number}"
+      }
+
+      shown = game.reply("weigh {offer} {Size.largest()}")
+      expect shown.contains(
+        if game.block?.lot.curio == promise.curio { "on the block" } else { "noon" }
+      )
+    }
+
     _ = game.reply("bid 100 100")
     _ = game.reply("pass")
   }

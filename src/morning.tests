@@ -1,4 +1,5 @@
 import ./chain { Percent }
+import ./market { Deal }
 import ./screens
 import ./valuation { value_bid }
 
@@ -86,6 +87,11 @@ fn Morning.shown_for(self, lot: Lot, bids: [Bid]) -> List<Text> {
     + screens.book(self, lot.hour)
     + screens.offers(self, lot, bids)
     + [screens.weighing(self, lot, Bid { bidder: :you, cash: 40, share: 50 })]
+    + @promises().map(promise => screens.deal_weighing(self, lot.hour, Deal {
+      promise,
+      buyer: :you,
+      price: 10,
+    }))
 }
 
 test "before noon, no screen gives away a stranger's price or friend" (seed: u64, other_seed: u64) {

@@ -3,9 +3,11 @@ import ./cast { Curio, Dealer }
 import ./chain { Bid, Coins }
 import ./collectors { fame_bonus, with_fame }
 import ./forecast { Forecast }
-import ./market { Hour, Sale }
+import ./market { Deal, Hour, Sale, stands_on }
 import ./morning { Lot, Morning, Outcome, lot_count }
-import ./valuation { Appraisal, bidder_gain, cut_if_unsold, value_bid, value_unsold }
+import ./valuation {
+  Appraisal, bidder_gain, cut_if_unsold, deal_gain, value_bid, value_deal, value_unsold,
+}
 import ./wording { indented_table, obligation, payout, promises, terms }
 
 pub const introduction = """
@@ -30,6 +32,8 @@ pub const help = """
     keep           hold on to it for another hour
   On any lot:
     weigh 60 25    work out what those terms would bring you, without using a try
+    weigh buy 3 40, weigh sell 3 fen 40
+                   work out what that deal would do to your purse, for free
     market         see the rumours, the purses and every promise
     book           see the promises by number, and what they'd bring at noon
     why, why 3     see how the seller valued the bids on the last lot, or on lot 3
@@ -146,6 +150,16 @@ pub fn weighing(morning: Morning, lot: Lot, bid: Bid) -> Text {
   known = known_to_player(morning, lot.curio, lot.hour)
   gain = Forecast(known, price => bidder_gain(chain, price, bid))
   "Buying for {terms(bid)} and keeping it until noon would gain you {gain}."
+}
+
+pub fn deal_weighing(morning: Morning, hour: Hour, deal: Deal) -> Text {
+  proved require stands_on(deal.promise, morning.market.chain(deal.promise.curio))
+
+  chain = morning.market.chain(deal.promise.curio)
+  known = known_to_player(morning, deal.promise.curio, hour)
+  now = Forecast(known, price => value_deal(copy chain, :you, price, deal).now)
+  in_all = Forecast(known, price => deal_gain(chain, :you, price, deal))
+  "That deal would change your purse by {now} now, and by {in_all} in all by noon."
 }
 
 pub fn hammer(outcome: Outcome) -> List<Text> {

@@ -5,7 +5,7 @@
 import ./cast { Curio, Dealer }
 import ./chain { Bid, Chain, Coins, Payment, Percent, due_to, kept_by, pays_what_is_due, takings }
 import ./collectors { with_fame }
-import ./market { Hour, Market }
+import ./market { Deal, Hour, Market, stands_on }
 
 pub data Valuation {
   bid: Bid,
@@ -116,6 +116,29 @@ pub fn cut_if_unsold(chain: Chain, place: Size, expected: Coins) -> Coins {
 pub fn bidder_gain(chain: Chain, expected: Coins, bid: Bid) -> Int {
   won = value_bid(chain, bid.bidder, expected, bid).total() - bid.cash
   won - value_unsold(chain, bid.bidder, expected)
+}
+
+// The change in a dealer's purse now, and all that it would keep from the curio at noon.
+pub data Prospect { now: Int, at_noon: Int }
+
+// Returns where a deal leaves the dealer, if the curio then stays where it is until noon.
+pub fn value_deal(take chain: Chain, dealer: Dealer, expected: Coins, deal: Deal) -> Prospect {
+  proved require stands_on(deal.promise, chain)
+
+  payments = chain.sell_promise(deal.promise.place, deal.buyer, deal.price)
+  spent = if dealer == deal.buyer { deal.price } else { 0 }
+  Prospect {
+    now: kept_by(payments, dealer) - spent,
+    at_noon: value_unsold(chain, dealer, expected),
+  }
+}
+
+// Returns how much better off the dealer is by noon with the deal than without it.
+pub fn deal_gain(chain: Chain, dealer: Dealer, expected: Coins, deal: Deal) -> Int {
+  proved require stands_on(deal.promise, chain)
+
+  prospect = value_deal(chain, dealer, expected, deal)
+  prospect.now + prospect.at_noon - value_unsold(chain, dealer, expected)
 }
 
 // How much of a coin at noon a seller counts. If sellers counted all of it, cash would be
