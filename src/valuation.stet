@@ -141,14 +141,17 @@ pub fn deal_gain(chain: Chain, dealer: Dealer, expected: Coins, deal: Deal) -> I
   prospect.now + prospect.at_noon - value_unsold(chain, dealer, expected)
 }
 
-// How much of a coin at noon a seller counts. If sellers counted all of it, cash would be
-// pointless, and every auction would be won by promising nine tenths of the profit.
+// How much of a coin at noon a dealer counts, in selling a curio or in a deal. If sellers counted
+// all of it, cash would be pointless, and every auction would be won by promising nine tenths of
+// the profit.
 table faith(seller: Dealer) -> Percent {
   :marta => 70
   :osip  => 80
   :fen   => 90
   :you   => 100
 }
+
+pub fn Prospect.worth_to(self, dealer: Dealer) -> Int { @now + @at_noon * faith(dealer) / 100 }
 
 // What a bid is worth to the owner, who counts only part of the coins that come at noon.
 pub spec fn worth_to_owner(chain: Chain, expected: Int, bid: Bid) -> Int {
