@@ -1,6 +1,7 @@
 // The haggling over one curio, up to the point where coins change hands.
 import ./cast { Dealer }
 import ./chain { Bid, Chain, Coins, Percent }
+import ./market { Market }
 import ./tactics { Bidder }
 import ./valuation { Appraisal, appraise, bidder_gain, weighs, worth_of_keeping, worth_to_owner }
 
@@ -22,10 +23,16 @@ pub type Auction {
   // Nobody has two bids in.
   claim every bid in @bids { @bid_of(bid.bidder) == bid }
   claim every rival in @rivals { rival.bidder.dealer != :you }
-  // A computer dealer's bid is worked out from its own purse and its own expectation.
+  // A computer dealer's bid is worked out from its own expectation and its own purse at the time,
+  // and it still has the cash.
   claim every bid in @bids {
-    bid.bidder == :you or any rival in @rivals { is_offer(bid, rival.bidder, @chain) }
+    bid.bidder == :you or any rival in @rivals { stands_by(rival, bid, @chain) }
   }
+
+spec fn stands_by(rival: Rival, bid: Bid, chain: Chain) -> Bool {
+  bid.cash <= rival.bidder.purse
+    and any purse: Coins { is_offer(bid, Bidder { ..rival.bidder, purse }, chain) }
+}
 
 spec fn is_offer(bid: Bid, bidder: Bidder, chain: Chain) -> Bool {
   bid.bidder == bidder.dealer and bid.cash <= bidder.purse and any margin in margins {
@@ -92,6 +99,16 @@ pub fn Auction.leader(self) -> Dealer? {
 
 pub fn Auction.bid_of(self, dealer: Dealer) -> Bid? {
   @bids.first_where(bid => bid.bidder == dealer)
+}
+
+// Returns the cash in the dealer's standing bid.
+pub fn Auction.cash_bid_by(self, dealer: Dealer) -> Coins { @bid_of(dealer)?.cash else 0 }
+
+// Has the rivals go on from the purses that a deal has left them. Their bids stand.
+pub fn Auction.recount(edit self, market: Market) {
+  proved require every bid in @bids { bid.cash <= market.purse(bid.bidder) }
+
+  for edit rival in @rivals { rival.bidder.purse = market.purse(rival.bidder.dealer) }
 }
 
 pub fn Auction.has_rival(self, dealer: Dealer) -> Bool {

@@ -21,6 +21,8 @@ test "terms that are out of range or out of order are refused" {
 }
 
 test "an offer names a promise, a buyer and a price" {
+  expect parse("buy 3 40") == :move(:offer(Offer { number: 3, buyer: :you, price: 40 }))
+  expect parse("sell 3 osip 5") == :move(:offer(Offer { number: 3, buyer: :osip, price: 5 }))
   expect parse("weigh buy 3 40") == :weigh_offer(Offer { number: 3, buyer: :you, price: 40 })
   expect parse("Weigh SELL 3 Fen 0") == :weigh_offer(Offer { number: 3, buyer: :fen, price: 0 })
 }
@@ -37,6 +39,7 @@ test "a malformed offer is refused" {
     "sell 3 you 40",
     "sell 3 fen 40 5",
   )
+  expect parse(offer) fails Refusal { .. }
   expect parse("weigh {offer}") fails Refusal { .. }
 }
 

@@ -3,20 +3,22 @@ import ./auction { Auction }
 import ./cast { Dealer }
 import ./chain { Bid }
 import ./commands { Move, Offer, Refusal }
-import ./market { Deal, Market }
+import ./market { Deal, Hour, Market }
 import ./morning { Lot, Morning }
 import ./report
 import ./screens
 import ./wording { coins, terms }
 
 const tries_per_lot = 3
+const offers_per_hour = 3
 
 // The lot that's on the block.
 type Block { lot: Lot, auction: Auction, tries: Size = tries_per_lot }
 
 pub type Game {
   morning: Morning,
-  block: Block? = none,  // This is none between lots, and once the collectors have come.
+  block: Block? = none,     // This is none between lots, and once the collectors have come.
+  offers: List<Hour> = [],  // This has the hour of each offer that a dealer has answered.
   output: List<Text> = [],
   pub readonly has_quit: Bool = false,
 }
@@ -115,7 +117,11 @@ fn Game.obey(edit self, line: Str) {
       @say(screens.deal_weighing(@morning, lot.hour, @deal_for(lot, offer)))
     }
     :market => @output += screens.survey(@morning, @current_block().lot.hour)
-    :book => @output += screens.book(@morning, @current_block().lot.hour)
+    :book => {
+      hour = @current_block().lot.hour
+      @output += screens.book(@morning, hour)
+      @announce_offers(hour)
+    }
     :help => @say(screens.help)
     :quit => @has_quit = true
     :blank => {}
@@ -176,6 +182,7 @@ fn Game.play(edit self, move: Move) {
     :bid(bid) => @bid(block, bid)
     :ask(wanted) => @ask(block, wanted)
     :accept(dealer) => @accept(block, dealer)
+    :offer(offer) => @offer(block, offer)
     :pass => @pass(block)
     :wait_for_noon => @wait_for_noon()
   }
@@ -361,4 +368,35 @@ fn Game.close_own(edit self, lot: Lot, accepted: Bid?) {
   @block = none
   @output += screens.hammer(@morning.close_by_player(lot, accepted))
   @open_next_lot()
+}
+
+fn Game.offers_left(self, hour: Hour) -> Int {
+  offers_per_hour - @offers.count(each => each == hour)
+}
+
+fn Game.announce_offers(edit self, hour: Hour) {
+  @say("You have {@offers_left(hour).with_noun("offer", "offers")} left this hour.")
+}
+
+fn Game.offer(edit self, take block: Block, offer: Offer) {
+  proved require block.is_due_in(@morning)
+
+  lot = block.lot
+  deal = @deal_for(lot, offer)
+  if @offers_left(lot.hour) == 0 {
+    fail Refusal { message: "The dealers have heard enough offers this hour." }
+  }
+
+  spare = @morning.market.purse(deal.buyer) - block.auction.cash_bid_by(deal.buyer)
+  if deal.price > spare {
+    fail Refusal { message: "{deal.buyer.subject} can only spare {coins(spare)}." }
+  }
+
+  @block = none
+  (answer, sale) = @morning.propose(lot, deal, spare)
+  block.auction.recount(@morning.market)
+  @block = block
+  @offers.push(lot.hour)
+  @output += screens.reply(deal, answer, sale)
+  @announce_offers(lot.hour)
 }

@@ -208,6 +208,64 @@ test "weighing a deal is free, and needs no spare cash" {
   expect game == untouched
 }
 
+fn game_after(lines: Str) -> Game {
+  var game = new_game()
+  for line in lines.split(',') { _ = game.reply(line) }
+  game
+}
+
+test "an offer is refused for the first reason that applies, and changes nothing" {
+  no_offers = "accept osip, pass, buy 2 0, buy 2 0, buy 2 0"
+  on_the_block = "accept osip, pass, pass, pass, buy 2 0, buy 2 0, buy 2 0"
+  (before, line, message) = each(
+    ("noon", "buy 99", "Give the promise's number"),
+    ("noon", "buy 99 5", "The trading is over."),
+    ("keep", "sell 1 fen 999", "There's no promise 1."),
+    ("accept osip", "buy -1 5", "There's no promise -1."),
+    ("accept osip, sell 1 osip 0", "buy 1 5", "There's no promise 1."),
+    (on_the_block, "buy 1 999", "Promise 1 is yours already."),
+    (
+      "accept osip, sell 1 fen 0, pass, pass, pass",
+      "sell 1 fen 999",
+      "Promise 1 isn't yours to sell.",
+    ),
+    (on_the_block, "sell 1 fen 999", "The vase is on the block."),
+    (on_the_block, "weigh sell 1 fen 5", "The vase is on the block."),
+    (no_offers, "buy 2 999", "The dealers have heard enough offers this hour."),
+    ("accept osip", "sell 1 osip 15", "Osip can only spare 14 coins."),
+    ("accept osip, pass, bid 20 0", "buy 2 236", "You can only spare 235 coins."),
+  )
+  var game = game_after(before)
+  untouched = copy game
+  expect game.reply(line).starts_with(message)
+  expect game == untouched
+}
+
+test "offers last the hour, and unused ones lapse" {
+  var game = game_after("accept osip, sell 1 fen 99, pass, pass")
+  expect game.reply("book").contains("You have 2 offers left this hour.")
+
+  _ = game.reply("pass")
+  expect game.reply("book").contains("You have 3 offers left this hour.")
+}
+
+test "after a deal, a rival's bid stands and its next comes from its new purse" {
+  var game = game_after("accept osip")
+
+  // Osip has 45 coins, and 31 of them are in his bid. He stakes 70% of his purse.
+  expect game.reply("sell 1 osip 14")
+    .starts_with("You sold promise 1 to Osip for 14, which ends it.")
+  expect game.block?.auction.bid_of(:osip) == Bid { bidder: :osip, cash: 31, share: 30 }
+  expect game.reply("pass").starts_with("Osip raises to 21 + 70%.")
+  expect not game.reply("market").contains("Promises on the vase")
+}
+
+test "help lists the commands for promises" {
+  var game = new_game()
+  command = each("book", "buy 3 40", "sell 3 fen 40", "weigh buy 3 40")
+  expect game.reply("help").contains("\n  {command}")
+}
+
 test "buying a curio back can gain least or most in the middle of the rumour" {
   (weighed, gain) = each(("10 70", "27 to 38"), ("0 60", "38 to 49"), ("120 100", "12 to 13"))
   var game = new_game()

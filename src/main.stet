@@ -13,15 +13,18 @@ data Options {
 
 Options is cli.Cli
 
-// A collector's price can be read in three ways, and each has just one use.
+// A collector's price can be read in three ways, and each has its own uses.
 claim never uses Collector.pays_at_noon except [Morning.welcome_collectors]
-claim never uses Collector.expected_by except [Morning.open]
+claim never uses Collector.expected_by except [Morning.open, Morning.propose]
 claim never uses Collector.known_to except [Collector.expected_by, screens.known_to_player]
 
-// Coins move only when a lot closes in one of the two proved ways, and when the collectors come.
+// Coins move only when a lot closes in one of the two proved ways, when a dealer agrees to a deal,
+// and when the collectors come.
 claim never uses Market.sell except [Morning.close_by_appraisal, Morning.close_by_player]
 claim never uses Morning.close_by_appraisal except [Game.let_seller_choose]
 claim never uses Morning.close_by_player except [Game.hear, Game.wait_for_noon]
+claim never uses Market.sell_promise except [Morning.propose]
+claim never uses Morning.propose except [Game.offer]
 claim never uses Market.sell_to_collector except [Morning.welcome_collectors]
 
 fn show(lines: [Text]) { io.write_stdout(lines.map(line => "{line}\n").join("")) }

@@ -1,10 +1,11 @@
 // The order of the day: every curio is offered once an hour, and then the collectors come.
 import random
 import ./auction { Auction }
+import ./bargaining { Answer, answer, counterparty }
 import ./cast { Curio, Dealer }
-import ./chain { Bid }
+import ./chain { Bid, Coins }
 import ./collectors { Collector, sounds_alike, strangers_go_by_rumour }
-import ./market { Hour, Market, Promise, Sale, noon, opening, stands_on }
+import ./market { Deal, Hour, Market, Promise, Sale, noon, opening, stands_on }
 import ./tactics { Bidder }
 import ./valuation { Appraisal, weighs }
 
@@ -204,6 +205,19 @@ fn Morning.close(edit self, lot: Lot, accepted: Bid?, take appraisal: Appraisal?
   outcome = Outcome { lot, seller, appraisal, sale }
   @outcomes.push(outcome)
   outcome
+}
+
+// Puts the player's offer to the dealer, and makes the deal if it agrees.
+pub fn Morning.propose(edit self, lot: Lot, deal: Deal, spare: Coins) -> (Answer, Sale?) {
+  proved require @lot() == lot and deal.price <= spare <= @market.purse(deal.buyer)
+  proved require stands_on(deal.promise, @market.chain(deal.promise.curio))
+  proved require (deal.buyer == :you) != (deal.promise.holder == :you)
+
+  curio = deal.promise.curio
+  expected = @collector(curio).expected_by(counterparty(deal), lot.hour)
+  reply = answer(@market.chain(curio), expected, deal, spare)
+  if reply is not :agrees(_) { return (reply, none) }
+  (reply, @market.sell_promise(lot.hour, deal))
 }
 
 // Each collector buys from whoever owns the curio.

@@ -1,4 +1,5 @@
 // What the player is shown during the morning. Prices are given only as the player knows them.
+import ./bargaining { Answer, counterparty }
 import ./cast { Curio, Dealer }
 import ./chain { Bid, Coins }
 import ./collectors { fame_bonus, with_fame }
@@ -8,7 +9,7 @@ import ./morning { Lot, Morning, Outcome, lot_count }
 import ./valuation {
   Appraisal, bidder_gain, cut_if_unsold, deal_gain, value_bid, value_deal, value_unsold,
 }
-import ./wording { indented_table, obligation, payout, promises, terms }
+import ./wording { deal_terms, indented_table, obligation, payout, promises, terms }
 
 pub const introduction = """
   You, Marta, Osip and Fen each have a curio. Every hour all four go on the block.
@@ -20,6 +21,7 @@ pub const introduction = """
   of your profit on that curio. Older promises take their cut of that in turn.
   Nothing is owed on a loss. Each cut is rounded down, and its payer keeps the
   leftover. Type help for the commands.
+  Promises can be bought and sold too. Type book to see them.
   """
 
 pub const help = """
@@ -32,13 +34,16 @@ pub const help = """
     keep           hold on to it for another hour
   On any lot:
     weigh 60 25    work out what those terms would bring you, without using a try
-    weigh buy 3 40, weigh sell 3 fen 40
-                   work out what that deal would do to your purse, for free
     market         see the rumours, the purses and every promise
-    book           see the promises by number, and what they'd bring at noon
     why, why 3     see how the seller valued the bids on the last lot, or on lot 3
     noon           pass on everything until the collectors come
     quit           go home now
+  To trade promises, on any lot and without using a try:
+    book           see the promises by number, and what they'd bring at noon
+    buy 3 40       offer promise 3's holder 40 coins for it
+    sell 3 fen 40  offer Fen your promise 3 for 40. You have three offers an hour
+    weigh buy 3 40, weigh sell 3 fen 40
+                   work out what that deal would do to your purse, without using an offer
   """
 
 // The screens learn prices only here (see main.stet).
@@ -160,6 +165,19 @@ pub fn deal_weighing(morning: Morning, hour: Hour, deal: Deal) -> Text {
   now = Forecast(known, price => value_deal(copy chain, :you, price, deal).now)
   in_all = Forecast(known, price => deal_gain(chain, :you, price, deal))
   "That deal would change your purse by {now} now, and by {in_all} in all by noon."
+}
+
+// Gives a dealer's answer to an offer, after the sale if it agreed.
+pub fn reply(deal: Deal, answer: Answer, sale: Sale?) -> List<Text> {
+  name = counterparty(deal).subject
+  remark = match answer {
+    :agrees(grounds) => "  {name} expects {grounds.noon_price} for the {deal.promise.curio.name}, and values the deal at {grounds.deal} against {grounds.no_deal} for no deal."
+    :counters(price) => "{name}: \"Make it {price}.\""
+    :declines => "{name}: \"No deal.\""
+  }
+
+  made = sale else return [remark]
+  ["{made.seller().subject} sold {deal_terms(deal)}."] + payout(made) + [remark]
 }
 
 pub fn hammer(outcome: Outcome) -> List<Text> {
