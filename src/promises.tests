@@ -1,0 +1,369 @@
+// The cases from the ticket on buying and selling promises. Each plays the case's lines, and checks
+// the whole reply to each one that's about promises, as far as the prompt.
+import ./game { Game }
+
+fn Game.play_through(edit self, lines: Str) {
+  for line in lines.split(',') { @hear(line) }
+  _ = @take_output()
+}
+
+fn Game.pass_lots(edit self, count: Size) {
+  for _ in 0..count { @play_through("pass") }
+}
+
+fn Game.reply_to(edit self, line: Str) -> Text {
+  _ = @take_output()
+  @hear(line)
+  lines = @take_output()
+  lines[..lines.size - 1].join("\n")
+}
+
+test "the introduction ends with a line on promises" {
+  var game = Game(1)
+  expect game.take_output()
+    .join("\n")
+    .contains("commands.\nPromises can be bought and sold too. Type book to see them.\n\n=== 8")
+}
+
+test "the book follows the morning" {
+  var game = Game(1)
+  expect game.reply_to("book") == """
+    If nothing more is sold, you'll have 210 to 370 at noon.
+    You have 3 offers left this hour.
+    """
+
+  game.play_through("accept osip")
+  expect game.reply_to("book") == """
+      #1 vase: Osip must give you 65% of anything over 105 (0 to 87 at noon).
+    If nothing more is sold, you'll have 255 to 342 at noon.
+    You have 3 offers left this hour.
+    """
+
+  game.pass_lots(7)
+  expect game.reply_to("book") == """
+      #1 vase: Osip must give you 65% of anything over 10 (10 to 28 at noon).
+      #2 clock: Marta must give Fen 50% of anything over 11 (1 to 13 at noon).
+      #3 owl: Fen must give Marta 50% of anything more (10 to 38 at noon).
+      #4 globe: Fen must give Osip 70% of anything over 18 (32 at noon).
+      #5 vase: Marta must give Osip 35% of anything over 95 (26 to 54 at noon).
+      #6 clock: Osip must give Marta 30% of anything over 124 (13 to 37 at noon).
+      #7 owl: Marta must give Fen 70% of anything over 121 (20 to 76 at noon).
+      #8 globe: Osip must give Fen 65% of anything over 79 (65 at noon).
+    If nothing more is sold, you'll have 265 to 283 at noon.
+    You have 3 offers left this hour.
+    """
+}
+
+test "a dealer counters, agrees, and sells only at its own price" {
+  var game = Game(1)
+  game.play_through("accept osip")
+  expect game.reply_to("weigh sell 1 fen 71")
+    == "That deal would change your purse by 71 now, and by -16 to 71 in all by noon."
+  expect game.reply_to("sell 1 fen 72") == """
+    Fen: "Make it 71."
+    You have 2 offers left this hour.
+    """
+
+  expect game.reply_to("sell 1 fen 71") == """
+    You sold promise 1 to Fen for 71.
+      You got 71 and kept it all.
+      Fen expects 230 for the vase, and values the deal at 1 against 0 for no deal.
+    You have 1 offer left this hour.
+    """
+
+  expect game.reply_to("book") == """
+      #1 vase: Osip must give Fen 65% of anything over 105 (0 to 87 at noon).
+    If nothing more is sold, you'll have 326 at noon.
+    You have 1 offer left this hour.
+    """
+
+  expect game.reply_to("buy 1 72") == """
+    Fen: "Make it 73."
+    You have 0 offers left this hour.
+    """
+
+  expect game.reply_to("buy 1 200") == "The dealers have heard enough offers this hour."
+  expect game.reply_to("book") == """
+      #1 vase: Osip must give Fen 65% of anything over 105 (0 to 87 at noon).
+    If nothing more is sold, you'll have 326 at noon.
+    You have 0 offers left this hour.
+    """
+}
+
+test "a first holder's price goes down the chain, and the older promises then get nothing" {
+  var game = Game(1)
+  game.play_through("accept osip")
+  game.pass_lots(8)
+  expect game.reply_to("book") == """
+      #1 vase: Osip must give you 65% of anything more (6 to 18 at noon).
+      #2 clock: Marta must give Fen 50% of anything over 11 (1 to 13 at noon).
+      #3 owl: Fen must give Marta 50% of anything more (10 to 38 at noon).
+      #4 globe: Fen must give Osip 70% of anything over 18 (32 at noon).
+      #5 vase: Marta must give Osip 35% of anything more (10 to 29 at noon).
+      #6 clock: Osip must give Marta 30% of anything over 124 (13 to 37 at noon).
+      #7 owl: Marta must give Fen 70% of anything over 121 (20 to 76 at noon).
+      #8 globe: Osip must give Fen 65% of anything over 79 (65 at noon).
+      #9 vase: Fen must give Marta 65% of anything over 141 (31 to 83 at noon).
+    If nothing more is sold, you'll have 264 to 276 at noon.
+    You have 3 offers left this hour.
+    """
+
+  expect game.reply_to("weigh buy 9 60")
+    == "That deal would change your purse by -47 now, and by -22 to 18 in all by noon."
+  expect game.reply_to("buy 9 35") == """
+    Marta: "Make it 36."
+    You have 2 offers left this hour.
+    """
+
+  expect game.reply_to("buy 9 60") == """
+    Marta sold promise 9 to you for 60.
+      Marta got 60, paid Osip 21 (35% of 60 profit) and kept 39.
+      Osip got 21, paid you 13 (65% of 21 profit) and kept 8.
+      You got 13 and kept it all.
+      Marta expects 220 for the vase, and values the deal at 39 against 23 for no deal.
+    You have 1 offer left this hour.
+    """
+
+  expect game.reply_to("book") == """
+      #1 vase: Osip must give you 65% of anything more (0 at noon).
+      #2 clock: Marta must give Fen 50% of anything over 11 (1 to 13 at noon).
+      #3 owl: Fen must give Marta 50% of anything more (10 to 38 at noon).
+      #4 globe: Fen must give Osip 70% of anything over 18 (32 at noon).
+      #5 vase: Marta must give Osip 35% of anything more (0 at noon).
+      #6 clock: Osip must give Marta 30% of anything over 124 (13 to 37 at noon).
+      #7 owl: Marta must give Fen 70% of anything over 121 (20 to 76 at noon).
+      #8 globe: Osip must give Fen 65% of anything over 79 (65 at noon).
+      #9 vase: Fen must give you 65% of anything over 141 (31 to 83 at noon).
+    If nothing more is sold, you'll have 242 to 294 at noon.
+    You have 1 offer left this hour.
+    """
+
+  expect game.reply_to("sell 1 fen 0") == """
+    Fen: "No deal."
+    You have 0 offers left this hour.
+    """
+}
+
+test "a payer buys its way out" {
+  var game = Game(1)
+  game.play_through("accept osip")
+  game.pass_lots(4)
+  expect game.reply_to("sell 1 osip 40") == """
+    Osip: "Make it 10."
+    You have 2 offers left this hour.
+    """
+
+  expect game.reply_to("sell 1 osip 10") == """
+    You sold promise 1 to Osip for 10, which ends it.
+      You got 10 and kept it all.
+      Osip expects 190 for the vase, and values the deal at 16 against 15 for no deal.
+    You have 1 offer left this hour.
+    """
+
+  expect game.reply_to("book") == """
+      #2 clock: Marta must give Fen 50% of anything over 135 (0 to 47 at noon).
+      #3 owl: Fen must give Marta 50% of anything over 91 (14 to 74 at noon).
+      #4 globe: Fen must give Osip 70% of anything over 97 (44 at noon).
+      #5 vase: Marta must give Osip 35% of anything over 95 (12 to 54 at noon).
+    If nothing more is sold, you'll have 265 at noon.
+    You have 1 offer left this hour.
+    """
+
+  expect game.reply_to("buy 1 5") == "There's no promise 1."
+}
+
+test "offers are refused, and weighing is still free" {
+  var game = Game(1)
+  expect game.reply_to("buy 1 5") == "There's no promise 1."
+  game.play_through("accept osip")
+  expect game.reply_to("buy 1 5") == "Promise 1 is yours already."
+  expect game.reply_to("sell 1 osip 15") == "Osip can only spare 14 coins."
+  game.pass_lots(1)
+  expect game.reply_to("sell 2 osip 1") == "Promise 2 isn't yours to sell."
+  game.play_through("bid 20 0")
+  expect game.reply_to("weigh buy 2 500")
+    == "That deal would change your purse by -500 now, and by -500 to -448 in all by noon."
+  expect game.reply_to("buy 2 236") == "You can only spare 235 coins."
+  expect game.reply_to("buy 2 0") == """
+    Fen: "Make it 1."
+    You have 2 offers left this hour.
+    """
+
+  expect game.reply_to("buy 2 0") == """
+    Fen: "Make it 1."
+    You have 1 offer left this hour.
+    """
+
+  expect game.reply_to("buy 2 0") == """
+    Fen: "Make it 1."
+    You have 0 offers left this hour.
+    """
+
+  expect game.reply_to("buy 2 1") == "The dealers have heard enough offers this hour."
+  expect game.reply_to("weigh buy 2 1")
+    == "That deal would change your purse by -1 now, and by -1 to 51 in all by noon."
+  game.pass_lots(2)
+  expect game.reply_to("sell 1 fen 5") == "The vase is on the block. Wait until its lot closes."
+  expect game.reply_to("book") == """
+      #1 vase: Osip must give you 65% of anything over 105 (3 to 81 at noon).
+      #2 clock: Marta must give Fen 50% of anything over 135 (0 to 47 at noon).
+      #3 owl: Fen must give Marta 50% of anything over 91 (14 to 74 at noon).
+      #4 globe: Fen must give Osip 70% of anything over 97 (44 at noon).
+    If nothing more is sold, you'll have 258 to 336 at noon.
+    You have 3 offers left this hour.
+    """
+
+  game.play_through("noon")
+  expect game.reply_to("book") == "The trading is over."
+  expect game.reply_to("buy 2 1") == "The trading is over."
+}
+
+test "the player buys a way out, and the report shows each deal" {
+  var game = Game(38)
+  game.pass_lots(4)
+  game.play_through("bid 90 40")
+  game.pass_lots(10)
+  expect game.reply_to("book") == """
+      #1 vase: Osip must give Marta 50% of anything over 15 (0 at noon).
+      #2 clock: Marta must give Osip 10% of anything over 52 (0 at noon).
+      #5 vase: You must give Osip 40% of anything over 90 (8 at noon).
+      #6 clock: Osip must give Marta 30% of anything more (8 to 12 at noon).
+      #7 owl: Marta must give Fen 10% of anything over 14 (0 at noon).
+      #10 clock: Fen must give Osip 50% of anything more (29 to 42 at noon).
+      #11 owl: Osip must give Marta 30% of anything over 11 (3 to 9 at noon).
+      #14 clock: Marta must give Fen 65% of anything over 168 (59 to 85 at noon).
+      #15 owl: Fen must give Osip 50% of anything over 111 (24 to 44 at noon).
+    If nothing more is sold, you'll have 302 to 342 at noon.
+    You have 3 offers left this hour.
+    """
+
+  expect game.reply_to("weigh buy 5 13")
+    == "That deal would change your purse by -13 now, and by -5 in all by noon."
+  expect game.reply_to("buy 5 13") == """
+    Osip sold promise 5 to you for 13, which ends it.
+      Osip got 13 and kept it all (no profit, so no share).
+      Osip expects 130 for the vase, and values the deal at 13 against 12 for no deal.
+    You have 2 offers left this hour.
+    """
+
+  expect game.reply_to("buy 15 19") == """
+    Osip sold promise 15 to you for 19.
+      Osip got 19, paid Marta 2 (30% of 8 profit) and kept 17.
+      Marta got 2 and kept it all (no profit, so no share).
+      Osip expects 160 for the owl, and values the deal at 17 against 16 for no deal.
+    You have 1 offer left this hour.
+    """
+
+  expect game.reply_to("book") == """
+      #1 vase: Osip must give Marta 50% of anything over 2 (0 at noon).
+      #2 clock: Marta must give Osip 10% of anything over 52 (0 at noon).
+      #6 clock: Osip must give Marta 30% of anything more (8 to 12 at noon).
+      #7 owl: Marta must give Fen 10% of anything over 12 (0 at noon).
+      #10 clock: Fen must give Osip 50% of anything more (29 to 42 at noon).
+      #11 owl: Osip must give Marta 30% of anything more (0 at noon).
+      #14 clock: Marta must give Fen 65% of anything over 168 (59 to 85 at noon).
+      #15 owl: Fen must give you 50% of anything over 111 (24 to 44 at noon).
+    If nothing more is sold, you'll have 302 to 362 at noon.
+    You have 1 offer left this hour.
+    """
+
+  report = game.reply_to("keep")
+  expect report.contains("""
+    The vase
+      8:00 Marta sold it to Osip for 105 + 50%.
+        Marta got 105 and kept it all.
+      9:00 Osip sold it to you for 90 + 40%.
+        Osip got 90 and kept it all (no profit, so no share).
+      11:00 Osip sold promise 5 to you for 13, which ends it.
+        Osip got 13 and kept it all (no profit, so no share).
+      12:00 You sold it to Countess Orlova for 110.
+        You got 110 and kept it all.
+    """)
+
+  expect report.contains("""
+    The owl
+      9:00 Fen sold it to Marta for 136 + 10%.
+        Fen got 136 and kept it all.
+      10:00 Marta sold it to Osip for 122 + 30%.
+        Marta got 122 and kept it all (no profit, so no share).
+      11:00 Osip sold it to Fen for 111 + 50%.
+        Osip got 111 and kept it all (no profit, so no share).
+      11:00 Osip sold promise 15 to you for 19.
+        Osip got 19, paid Marta 2 (30% of 8 profit) and kept 17.
+        Marta got 2 and kept it all (no profit, so no share).
+      12:00 Fen sold it to Colonel Brandt for 160.
+        Fen got 160, paid you 24 (50% of 49 profit) and kept 136.
+        You got 24 and kept it all.
+    """)
+
+  expect report.contains("""
+    The purses
+             At dawn  - Bought  + Sold  + Shares in  - Shares out  = At noon
+      Osip       150       369     560           60            16        385
+      Fen        150       242     464           85            84        373
+      You        150       122     290           24             0        342
+      Marta      150       500     669           16            85        250
+      600 at dawn + 750 from collectors = 1350 at noon.
+      Each cut was rounded down, and the leftover stayed with its payer.
+    """)
+}
+
+test "a first holder who buys back is a later holder" {
+  var game = Game(13)
+  game.pass_lots(15)
+  expect game.reply_to("buy 15 54") == """
+    Osip sold promise 15 to you for 54.
+      Osip got 54, paid Fen 2 (30% of 8 profit) and kept 52.
+      Fen got 2, paid Marta 1 (50% of 2 profit) and kept 1.
+      Marta got 1 and kept it all (60% of 1 profit rounds to 0).
+      Osip expects 260 for the owl, and values the deal at 52 against 51 for no deal.
+    You have 2 offers left this hour.
+    """
+
+  expect game.reply_to("sell 15 osip 70") == """
+    Osip: "Make it 55."
+    You have 1 offer left this hour.
+    """
+
+  expect game.reply_to("sell 15 osip 55") == """
+    You sold promise 15 to Osip for 55.
+      You got 55 and kept it all.
+      Osip expects 260 for the owl, and values the deal at 1 against 0 for no deal.
+    You have 0 offers left this hour.
+    """
+
+  report = game.reply_to("keep")
+  expect report.contains("""
+    The owl
+      8:00 Osip sold it to Marta for 131 + 60%.
+        Osip got 131 and kept it all.
+      9:00 Marta sold it to Fen for 71 + 50%.
+        Marta got 71 and kept it all (no profit, so no share).
+      10:00 Fen sold it to Osip for 198 + 30%.
+        Fen got 198, paid Marta 63 (50% of 127 profit) and kept 135.
+        Marta got 63, paid Osip 1 (60% of 3 profit) and kept 62.
+        Osip got 1 and kept it all.
+      11:00 Osip sold it to Fen for 152 + 65%.
+        Osip got 152 and kept it all (no profit, so no share).
+      11:00 Osip sold promise 15 to you for 54.
+        Osip got 54, paid Fen 2 (30% of 8 profit) and kept 52.
+        Fen got 2, paid Marta 1 (50% of 2 profit) and kept 1.
+        Marta got 1 and kept it all (60% of 1 profit rounds to 0).
+      11:00 You sold promise 15 to Osip for 55.
+        You got 55 and kept it all.
+      12:00 Fen sold it to Colonel Brandt for 290.
+        Fen got 290, paid Osip 89 (65% of 138 profit) and kept 201.
+        Osip got 89 and kept it all.
+    """)
+
+  expect report.contains("""
+    The purses
+             At dawn  - Bought  + Sold  + Shares in  - Shares out  = At noon
+      Fen        150       549    1101           43           253        492
+      Osip       150       480     577          147            36        358
+      Marta      150       595     675          117            18        329
+      You        150        54     205            0             0        301
+      600 at dawn + 880 from collectors = 1480 at noon.
+      Each cut was rounded down, and the leftover stayed with its payer.
+    """)
+}
