@@ -321,12 +321,39 @@ type Step =
   | weigh(Size, Percent)
   | pass
   | outbid(Percent)
+  | haggle(u8, Dealer, u8)
 
 // Returns a bid that would lead, if there is one, so that the player often joins a chain.
 fn Game.leading_bid(self, share: Percent) -> Bid? {
   block = try @block
   hints = block.auction.hints(Bid { bidder: :you, cash: 0, share }, @morning.market.purse(:you))
   hints.first()
+}
+
+// Returns an offer for one of the standing promises, all but its price.
+fn Game.offer_for(self, pick: u8, rival: Dealer) -> Text? {
+  promises = @morning.promises()
+  if promises.is_empty() { return none }
+  promise = promises[Int(pick) % promises.size]
+  if promise.holder == :you { "sell {promise.number} {rival.name}" } else { "buy {promise.number}" }
+}
+
+// Makes an offer, and takes up any counter, so that promises often change hands. A counter has to
+// be agreed to, and no price that's better for the player may be.
+fn Game.haggle(edit self, offer: Str, price: Int) {
+  var trial = copy self
+  _ = trial.take_output()
+  remark = trial.reply("{offer} {price}")
+  (_, some(rest)) = remark.cut_text("Make it ") else return @hear("{offer} {price}")
+  counter = rest.cut('.').0.to_int() else panic("a counter names a price")
+
+  trial = copy self
+  _ = trial.take_output()
+  better = if offer.starts_with("buy") { counter - 1 } else { counter + 1 }
+  expect not trial.reply("{offer} {better}").contains(" sold promise ")
+
+  @hear("{offer} {counter}")
+  expect @morning.market.sales.size == trial.morning.market.sales.size + 1
 }
 
 test "whatever the player does, the report balances and the sellers' reasons hold up" (
@@ -336,6 +363,10 @@ test "whatever the player does, the report balances and the sellers' reasons hol
   var game = Game(seed)
   for step in steps {
     game.hear(match step {
+      :haggle(pick, rival, price) => {
+        if game.offer_for(pick, rival) is some(offer) { game.haggle(offer, price) }
+        "book"
+      }
       :bid(cash, share) => "bid {cash} {share}"
       :ask(dealer, cash, share) => "ask {dealer.name} {cash} {share}"
       :accept(dealer) => "accept {dealer.name}"
@@ -364,4 +395,17 @@ test "whatever the player does, the report balances and the sellers' reasons hol
     game.hear("why {outcome.lot.number}")
     onlooker.expect_every_bid_is_weighed(lines, outcome.lot.number, game.take_output())
   }
+}
+
+test "the report traces every coin when the player haggles over promises on every lot" (
+  seed: u64,
+  offers: [(u8, Dealer, u8); 32],
+) {
+  var game = Game(seed)
+  for at, (pick, rival, price) in offers {
+    if game.offer_for(pick, rival) is some(offer) { game.haggle(offer, Int(price) % 60) }
+    if at % 2 == 1 { game.hear("pass") }
+  }
+
+  onlooker.expect_report_traces_every_coin(game.take_output())
 }

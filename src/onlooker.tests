@@ -2,7 +2,16 @@
 // NOTES.md, so it mustn't call the code that it checks.
 import ./cast { Curio, Dealer }
 
-data Holding { dealer: Dealer, unrecovered: Int, share: Int }
+// `holder` has the promise that the dealer made on that lot, and is none if there's none standing.
+data Holding {
+  dealer: Dealer,
+  unrecovered: Int,
+  share: Int,
+  lot: Int = 0,
+  holder: Dealer? = none,
+  is_traded: Bool = false,
+}
+
 data Account { bought: Int = 0, sold: Int = 0, shares_in: Int = 0, shares_out: Int = 0 }
 
 // `trail` has the facts of each line that the report should have about this curio.
@@ -22,51 +31,116 @@ fn dealer_of(fact: Str) -> Dealer { Dealer.from_name(fact) else panic("expected 
 
 fn number_of(fact: Str) -> Int { fact.to_int() else panic("expected a number") }
 
-fn Account.purse(self) -> Int { 150 - @bought + @sold + @shares_in - @shares_out }
+fn Account.gain(self) -> Int { @sold + @shares_in - @shares_out - @bought }
+
+fn Account.purse(self) -> Int { 150 + @gain() }
 
 fn Page.owner(self) -> Dealer { @holdings[@holdings.size - 1].dealer }
 
-fn Books.pay_out(edit self, curio: Curio, price: Int) {
-  edit page = @pages[Int(curio)]
-  @accounts[Int(page.owner())].sold += price
-  var amount = price, at = page.holdings.size - 1
+// Follows coins that reach a holding's dealer. Returns what each dealer gains.
+fn Page.pay_out(edit self, from: Int, price: Int) -> List<Account> {
+  var gains = List.filled(4, Account {}), amount = price, at = from
+  gains[Int(@holdings[from].dealer)].sold += price
   while amount > 0 {
-    Holding { dealer, unrecovered, share } = page.holdings[at]
+    Holding { dealer, unrecovered, share, holder, is_traded, .. } = @holdings[at]
     recovered = min(amount, unrecovered)
-    page.holdings[at].unrecovered -= recovered
+    @holdings[at].unrecovered -= recovered
     profit = amount - recovered
     cut = profit * share / 100
-    if cut > 0 {
-      creditor = page.holdings[at - 1].dealer
-      page.trail.push(
-        "{dealer.name} {amount} {creditor.name} {cut} {share} {profit} {amount - cut}"
-      )
-      @accounts[Int(dealer)].shares_out += cut
-      @accounts[Int(creditor)].shares_in += cut
-    } else if profit * share > 0 {
-      page.trail.push("{dealer.name} {amount} {share} {profit} 0")
+    if holder is some(creditor) and cut > 0 {
+      @trail.push("{dealer.name} {amount} {creditor.name} {cut} {share} {profit} {amount - cut}")
+      gains[Int(dealer)].shares_out += cut
+      gains[Int(creditor)].shares_in += cut
+      if is_traded { @trail.push("{creditor.name} {cut}") }
+    } else if holder is not none and profit * share > 0 {
+      @trail.push("{dealer.name} {amount} {share} {profit} 0")
     } else {
-      page.trail.push("{dealer.name} {amount}")
+      @trail.push("{dealer.name} {amount}")
     }
 
+    if is_traded { break }
     amount = cut
     at -= 1
   }
+
+  gains
+}
+
+// Returns what each dealer would gain if the collector came now, and paid this price.
+fn Page.at_noon(take self, price: Int) -> List<Account> { @pay_out(@holdings.size - 1, price) }
+
+fn Books.credit(edit self, gains: [Account]) {
+  for at, gain in gains {
+    @accounts[at].sold += gain.sold
+    @accounts[at].shares_in += gain.shares_in
+    @accounts[at].shares_out += gain.shares_out
+  }
+}
+
+fn Books.pay_out(edit self, curio: Curio, price: Int) {
+  gains = @pages[Int(curio)].pay_out(@pages[Int(curio)].holdings.size - 1, price)
+  @credit(gains)
+}
+
+// `deal` has the seller, the promise, the buyer and the price. `values` has the computer dealer,
+// the price that it expects, and what it makes of the deal and of no deal.
+fn Books.note_deal(edit self, hour: Int, deal: [Text], values: [Text]) {
+  seller = dealer_of(deal[0])
+  lot = number_of(deal[1])
+  buyer = dealer_of(deal[2])
+  price = number_of(deal[3])
+  expect price <= @accounts[Int(buyer)].purse()
+
+  before = copy self
+  curio = (lot - 1) % 4
+  edit page = @pages[curio]
+  at = page.holdings.find_where(holding => holding.lot == lot) else panic("expected a promise")
+  expect page.holdings[at].holder == seller
+  page.trail.push("{hour} {deal.join(" ")}")
+  var gains = List.filled(4, Account {})
+  if page.holdings[at].is_traded {
+    gains[Int(seller)].sold += price
+    if price > 0 { page.trail.push("{seller.name} {price}") }
+  } else {
+    gains = page.pay_out(at - 1, price)
+  }
+
+  page.holdings[at].is_traded = true
+  page.holdings[at].holder = if buyer == page.holdings[at].dealer { none } else { buyer }
+  @credit(gains)
+  @accounts[Int(buyer)].bought += price
+
+  dealer = if buyer == :you { seller } else { buyer }
+  seat = Int(dealer)
+  part = [100, 70, 80, 90][seat]
+  expected = number_of(values[1])
+  now = @accounts[seat].purse() - before.accounts[seat].purse()
+  with_deal = now + @pages[curio].at_noon(expected)[seat].gain() * part / 100
+  without = before.pages[curio].at_noon(expected)[seat].gain() * part / 100
+  expect values.join(" ") == "{dealer.name} {expected} {with_deal} {without}"
+    and with_deal > without
 }
 
 fn Books.note_sale(edit self, hour: Int, curio: Curio, buyer: Dealer, cash: Int, share: Int) {
   expect cash <= @accounts[Int(buyer)].purse()
+  lot = (hour - 8) * 4 + Int(curio) + 1
   seller = @pages[Int(curio)].owner()
   @pages[Int(curio)].trail.push("{hour} {seller.name} {buyer.name} {cash} {share}")
   @pay_out(curio, cash)
   @accounts[Int(buyer)].bought += cash
-  @pages[Int(curio)].holdings.push(Holding { dealer: buyer, unrecovered: cash, share })
+  @pages[Int(curio)].holdings.push(Holding {
+    dealer: buyer,
+    unrecovered: cash,
+    share,
+    lot,
+    holder: seller,
+  })
 }
 
 fn books_from(lines: [Text]) -> Books {
   var books = Books { pages: List.filled(4, Page {}), accounts: List.filled(4, Account {}) }
   var hour = 0, curio = Curio.vase
-  for line in lines {
+  for at, line in lines {
     said = facts(line)
     if line.ends_with("o'clock ===") {
       hour = number_of(said[0])
@@ -85,6 +159,10 @@ fn books_from(lines: [Text]) -> Books {
       expect page.owner() == dealer
     } else if line.starts_with("Sold to") {
       books.note_sale(hour, curio, dealer_of(said[0]), number_of(said[1]), number_of(said[2]))
+    } else if line.contains(" sold promise ") {
+      values = lines[at..].first_where(each => each.contains(" values the deal "))
+        else panic("the values are missing")
+      books.note_deal(hour, said, facts(values))
     } else if Curio.all.first_where(each => line.starts_with(each.collector)) is some(wanted) {
       seller = books.pages[Int(wanted)].owner()
       expect dealer_of(said[1]) == seller
@@ -96,7 +174,7 @@ fn books_from(lines: [Text]) -> Books {
   books
 }
 
-// Every line of the closing report follows from the sales that were called out before it.
+// Every line of the closing report follows from the sales and deals that were called out before it.
 pub fn expect_report_traces_every_coin(lines: [Text]) {
   start = lines.find("=== Closing report ===") else panic("the report is missing")
   books = books_from(lines[..start])
