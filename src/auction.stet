@@ -107,6 +107,9 @@ pub fn Auction.cash_bid_by(self, dealer: Dealer) -> Coins { @bid_of(dealer)?.cas
 // Has the rivals go on from the purses that a deal has left them. Their bids stand.
 pub fn Auction.recount(edit self, market: Market) {
   proved require every bid in @bids { bid.cash <= market.purse(bid.bidder) }
+  claim @bids == old @bids and @is_for(old @chain, old @seller_expects)
+  claim @bidders()
+    == (old self).bidders().map(bidder => Bidder { ..bidder, purse: market.purse(bidder.dealer) })
 
   for edit rival in @rivals { rival.bidder.purse = market.purse(rival.bidder.dealer) }
 }

@@ -5,7 +5,9 @@ import ./cast { Dealer }
 import ./chain { Chain, Coins }
 import ./collectors { with_fame }
 import ./market { Deal, stands_on }
-import ./valuation { Prospect, value_deal, value_unsold }
+import ./valuation {
+  Prospect, noon_price, value_deal, value_unsold, worth_of_deal, worth_of_no_deal,
+}
 
 // What a dealer went by in agreeing. `noon_price` includes fame.
 pub data Grounds { noon_price: Coins, deal: Int, no_deal: Int }
@@ -17,9 +19,48 @@ pub fn counterparty(deal: Deal) -> Dealer {
   if deal.buyer == :you { deal.promise.holder } else { deal.buyer }
 }
 
+spec fn is_agreeable(chain: Chain, expected: Int, deal: Deal, price: Coins) -> Bool {
+  dealer = counterparty(deal)
+  worth_of_deal(chain, dealer, expected, Deal { ..deal, price })
+    > worth_of_no_deal(chain, dealer, expected)
+}
+
+spec fn are_true(grounds: Grounds, chain: Chain, expected: Int, deal: Deal) -> Bool {
+  dealer = counterparty(deal)
+  grounds.noon_price == noon_price(expected, chain.stakes.size - 1)
+    and grounds.deal == worth_of_deal(chain, dealer, expected, deal)
+    and grounds.no_deal == worth_of_no_deal(chain, dealer, expected)
+}
+
+// The dealer agrees just if it values the deal above no deal, and gives the values that it used.
+// Otherwise it names the best price for the player that it would agree to and the buyer can spare,
+// and declines only if there's none.
+pub spec fn is_due_answer(
+  reply: Answer,
+  chain: Chain,
+  expected: Int,
+  deal: Deal,
+  spare: Coins,
+) -> Bool {
+  match reply {
+    :agrees(grounds) => are_true(grounds, chain, expected, deal) and grounds.deal > grounds.no_deal
+    :counters(named) => not is_agreeable(chain, expected, deal, deal.price)
+      and named <= spare
+      and is_agreeable(chain, expected, deal, named)
+      and every price in 0..=spare {
+        is_better = if deal.buyer == :you { price < named } else { price > named }
+        if is_better { not is_agreeable(chain, expected, deal, price) }
+      }
+    :declines => not is_agreeable(chain, expected, deal, deal.price)
+      and every price in 0..=spare { not is_agreeable(chain, expected, deal, price) }
+  }
+}
+
 // Returns none unless the dealer values the deal above no deal.
 fn grounds_to_agree(chain: Chain, expected: Coins, deal: Deal) -> Grounds? {
   proved require stands_on(deal.promise, chain)
+  claim (result is not none) == is_agreeable(chain, expected, deal, deal.price)
+  claim if result is some(grounds) { are_true(grounds, chain, expected, deal) }
 
   dealer = counterparty(deal)
   unsold = Prospect { now: 0, at_noon: value_unsold(chain, dealer, expected) }
@@ -35,11 +76,17 @@ fn grounds_to_agree(chain: Chain, expected: Coins, deal: Deal) -> Grounds? {
 // `spare` is the most that the buyer can pay.
 pub fn answer(chain: Chain, expected: Coins, deal: Deal, spare: Coins) -> Answer {
   proved require stands_on(deal.promise, chain)
+  claim is_due_answer(result, chain, expected, deal, spare)
 
   if grounds_to_agree(chain, expected, deal) is some(grounds) { return :agrees(grounds) }
 
   // The prices are tried from the best for the player to the worst.
-  for step in 0..=spare {
+  for step in 0..spare + 1 {
+    invariant every price in 0..=spare {
+      is_tried = if deal.buyer == :you { price < step } else { price > spare - step }
+      if is_tried { not is_agreeable(chain, expected, deal, price) }
+    }
+
     price = if deal.buyer == :you { step } else { spare - step }
     if grounds_to_agree(chain, expected, Deal { ..deal, price }) is not none {
       return :counters(price)

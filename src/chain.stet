@@ -161,6 +161,8 @@ pub spec fn cut_of(stake: Stake, earlier: Int, amount: Int) -> Int {
 // What the promises leave a dealer of `amount`, over all of its stakes, if the newest stake is
 // paid `earlier` and then `amount`.
 pub spec fn due_to(dealer: Dealer, stakes: [Stake], earlier: Int, amount: Int) -> Int {
+  claim if amount == 0 { result == 0 }
+
   newest = stakes.last() else return 0
   cut = cut_of(newest, earlier, amount)
   from_older = due_to(dealer, stakes[..stakes.size - 1], cut_of(newest, 0, earlier), cut)
@@ -192,6 +194,73 @@ pub proof fn pays_what_is_due(
   }
 }
 
+// What a dealer is due of `amount` if the promise at `place` takes the cut that it always would
+// have, but all of that goes to `buyer`, and nothing to the older promises.
+pub spec fn due_after_deal(
+  dealer: Dealer,
+  stakes: [Stake],
+  place: Size,
+  buyer: Dealer,
+  amount: Int,
+) -> Int {
+  if stakes.size <= place {
+    return if dealer == buyer { amount } else { 0 }
+  }
+
+  newest = stakes[stakes.size - 1]
+  cut = cut_of(newest, 0, amount)
+  from_older = due_after_deal(dealer, stakes[..stakes.size - 1], place, buyer, cut)
+  if newest.payee() == dealer { from_older + amount - cut } else { from_older }
+}
+
+// The buyer has the promise at `place`, which has ended if it's the buyer's own. Nothing else about
+// it has changed, nor has any newer stake, or any older promise's holder.
+pub spec fn is_handed_over(before: Chain, after: Chain, place: Size, buyer: Dealer) -> Bool {
+  1 <= place < before.stakes.size
+    and after.stakes.size == before.stakes.size
+    and not before.stakes[place].is_released
+    and every at, stake in after.stakes {
+      was = before.stakes[at]
+      stake.later_holder == (if at == place - 1 { some(buyer) } else { was.later_holder })
+        and stake.is_released == (if at == place { buyer == was.dealer } else { was.is_released })
+        and stake.dealer == was.dealer
+        and stake.cost == was.cost
+        and stake.share == was.share
+        and if at >= place {
+          stake.received == was.received and stake.passed_on == was.passed_on
+        }
+    }
+}
+
+// Changing hands never changes what a promise takes from a payment, and the buyer gets all of it.
+// This goes by induction over the oldest `count` stakes.
+pub proof fn buyer_gets_the_same_cut(
+  before: Chain,
+  after: Chain,
+  place: Size,
+  buyer: Dealer,
+  dealer: Dealer,
+  amount: Int,
+  count: Int,
+) {
+  require is_handed_over(before, after, place, buyer) and place < count <= before.stakes.size
+  decreases count
+  claim due_to(dealer, after.stakes[..count], 0, amount)
+    == due_after_deal(dealer, before.stakes[..count], place, buyer, amount)
+
+  if count - 1 > place {
+    buyer_gets_the_same_cut(
+      before,
+      after,
+      place,
+      buyer,
+      dealer,
+      cut_of(before.stakes[count - 1], 0, amount),
+      count - 1,
+    )
+  }
+}
+
 pub fn Chain.new(first_owner: Dealer) -> Chain {
   claim result.stakes.size == 1
   claim is_bound_by(result, Bid { bidder: first_owner, cash: 0, share: 0 })
@@ -205,6 +274,18 @@ pub fn Chain.resales(self) -> Size { @stakes.size - 1 }
 
 // Returns who holds the promise at this place, or none if no such promise stands.
 pub fn Chain.holder(self, place: Size) -> Dealer? {
+  // Every promise has one holder until it ends: the seller, or else whoever bought it last.
+  claim if 1 <= place < @stakes.size {
+    later = @stakes[place - 1].later_holder
+    if later == @stakes[place].dealer {
+      result is none
+    } else {
+      result == (later else @stakes[place - 1].dealer)
+    }
+  } else {
+    result is none
+  }
+
   if not (1 <= place < @stakes.size) or @stakes[place].is_released { return none }
   @stakes[place - 1].payee()
 }
@@ -278,7 +359,7 @@ pub fn Chain.sell(edit self, bid: Bid) -> List<Payment> {
 pub fn Chain.sell_promise(edit self, place: Size, buyer: Dealer, price: Coins) -> List<Payment> {
   proved require @holder(place) is not none
   claim result.size == place and result.sum(payment => payment.kept) == price
-  claim is_paid_out(result, price, old self, self) and @stakes.size == (old @stakes).size
+  claim is_paid_out(result, price, old self, self) and is_handed_over(old self, self, place, buyer)
   claim (old self).holder(place) == result[place - 1].dealer
   claim every dealer: Dealer {
     takings(result, dealer) == due_to(dealer, (old @stakes)[..place], 0, price)

@@ -3,7 +3,7 @@ import ./auction { Auction }
 import ./cast { Dealer }
 import ./chain { Bid }
 import ./commands { Move, Offer, Refusal }
-import ./market { Deal, Hour, Market }
+import ./market { Deal, Hour, Market, stands_on }
 import ./morning { Lot, Morning }
 import ./report
 import ./screens
@@ -23,6 +23,7 @@ pub type Game {
   pub readonly has_quit: Bool = false,
 }
   claim if @block is some(block) { block.is_due_in(@morning) }
+  claim every hour: Hour { @offers.count(each => each == hour) <= 3 }
 
 spec fn Block.is_due_in(self, morning: Morning) -> Bool { morning.is_holding(@lot, @auction) }
 
@@ -41,6 +42,10 @@ pub spec fn Game.remembers(self, earlier: Game) -> Bool {
 
 spec fn offers_to_sell(move: Move, bid: Bid, block: Block?) -> Bool {
   move == :ask(bid) or (move == :accept(bid.bidder) and block?.auction.bid_of(bid.bidder) == bid)
+}
+
+spec fn is_meant_by(deal: Deal, offer: Offer) -> Bool {
+  deal.promise.number == offer.number and deal.buyer == offer.buyer and deal.price == offer.price
 }
 
 pub fn Game.new(seed: u64) -> Game {
@@ -72,6 +77,11 @@ pub fn Game.hear(edit self, line: Str) {
     if accepted is some(bid) {
       commands.parse(line) returns :move(move) and offers_to_sell(move, bid, old @block)
     }
+  }
+
+  // A promise is put to a dealer only on a line that offers it, to that buyer and at that price.
+  claim before Morning.propose(_, _, deal, _) {
+    commands.parse(line) returns :move(:offer(offer)) and is_meant_by(deal, offer)
   }
 
   // A line that's refused only draws a remark.
@@ -147,6 +157,13 @@ fn Game.current_block(self) -> Block {
 
 // Returns the deal that the player means, if that promise can change hands during this lot.
 fn Game.deal_for(self, lot: Lot, offer: Offer) -> Deal {
+  claim if succeeds {
+    is_meant_by(result, offer)
+      and stands_on(result.promise, @morning.market.chain(result.promise.curio))
+      and (result.buyer == :you) != (result.promise.holder == :you)
+      and result.promise.curio != lot.curio
+  }
+
   Offer { number, buyer, price } = offer
   promise = @morning.promises().first_where(each => each.number == number)
     else fail Refusal { message: "There's no promise {number}." }
@@ -380,6 +397,25 @@ fn Game.announce_offers(edit self, hour: Hour) {
 
 fn Game.offer(edit self, take block: Block, offer: Offer) {
   proved require block.is_due_in(@morning)
+  claim if fails { self == old self }
+
+  // An answered offer uses one of the hour's, but no try, and the bids stand.
+  claim if succeeds {
+    @offers == old @offers + [(old block).lot.hour]
+      and @morning.outcomes == (old @morning).outcomes
+      and @block is some(after)
+      and after.lot == (old block).lot
+      and after.tries == (old block).tries
+      and after.auction.bids == (old block).auction.bids
+  }
+
+  // The buyer can spare its purse less the cash in its standing bid.
+  claim before Morning.propose(_, _, deal, spare) {
+    is_meant_by(deal, offer)
+      and spare
+        == (old @morning).market.purse(deal.buyer)
+          - ((old block).auction.bid_of(deal.buyer)?.cash else 0)
+  }
 
   lot = block.lot
   deal = @deal_for(lot, offer)

@@ -1,7 +1,8 @@
 // The purses, the curios and the ledger. Coins only move here.
 import ./cast { Curio, Dealer }
 import ./chain {
-  Bid, Chain, Coins, Payment, goes_down, has_terms, honours, is_bound_by, is_paid_out, takings,
+  Bid, Chain, Coins, Payment, due_to, goes_down, has_terms, honours, is_bound_by, is_handed_over,
+  is_paid_out, takings,
 }
 
 pub const starting_purse = 150
@@ -57,6 +58,18 @@ spec fn has_promises(chain: Chain, bids: [Bid]) -> Bool {
     and every at, bid in bids { has_terms(chain.stakes[at + 1], bid) }
 }
 
+// The buyer in the ledger's latest deal for the promise at this place, if it has had one.
+spec fn last_buyer(sales: [Sale], curio: Curio, place: Int) -> Dealer? {
+  sale = try sales.last()
+  if sale.buyer is :of_promise(deal)
+      and deal.promise.curio == curio
+      and deal.promise.place == place {
+    return deal.buyer
+  }
+
+  last_buyer(sales[..sales.size - 1], curio, place)
+}
+
 pub type Market { purses: [Coins; 4], chains: [Chain; 4], pub readonly sales: List<Sale> = [] }
   // The payments from each sale add up to its price.
   claim every sale in @sales { sale.payments.sum(payment => payment.kept) == sale.price() }
@@ -65,6 +78,12 @@ pub type Market { purses: [Coins; 4], chains: [Chain; 4], pub readonly sales: Li
   // The promises on a curio are just those in the ledger, so none is dropped or changed.
   claim every curio: Curio {
     has_promises(@chains[Int(curio)], winning_bids(@sales, curio))
+  }
+  // A promise changes hands only by a deal in the ledger, and stays with the last one's buyer.
+  claim every curio: Curio {
+    every place: Size {
+      last_buyer(@sales, curio, place + 1) == @chains[Int(curio)].stakes.get(place)?.later_holder
+    }
   }
   // The ledger explains every coin in every purse.
   claim every dealer: Dealer {
@@ -126,6 +145,7 @@ pub fn Market.sell_to_collector(edit self, curio: Curio, price: Coins) -> Sale {
   require not @is_collected(curio)
   claim @sales == old @sales + [result] and result.buyer == :collector(price)
   claim result.hour == noon and result.curio == curio
+  claim result.seller() == (old self).chain(curio).owner()
   claim honours(result.payments, price, (old self).chain(curio), @chain(curio))
   claim @chain(curio).resales() == (old self).chain(curio).resales()
   claim every dealer: Dealer {
@@ -163,6 +183,12 @@ pub fn Market.sell_promise(edit self, hour: Hour, deal: Deal) -> Sale {
   claim @sales == old @sales + [result] and result.buyer == :of_promise(deal)
   claim result.hour == hour and result.curio == curio and result.seller() == deal.promise.holder
   claim is_paid_out(result.payments, deal.price, (old self).chain(curio), @chain(curio))
+  claim is_handed_over((old self).chain(curio), @chain(curio), deal.promise.place, deal.buyer)
+  claim every dealer: Dealer {
+    takings(result.payments, dealer)
+      == due_to(dealer, (old self).chain(curio).stakes[..deal.promise.place], 0, deal.price)
+  }
+
   claim every dealer: Dealer {
     @purse(dealer)
       == (old self).purse(dealer) + takings(result.payments, dealer) - result.paid_by(dealer)

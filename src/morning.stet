@@ -1,7 +1,7 @@
 // The order of the day: every curio is offered once an hour, and then the collectors come.
 import random
 import ./auction { Auction }
-import ./bargaining { Answer, answer, counterparty }
+import ./bargaining { Answer, answer, counterparty, is_due_answer }
 import ./cast { Curio, Dealer }
 import ./chain { Bid, Coins }
 import ./collectors { Collector, sounds_alike, strangers_go_by_rumour }
@@ -212,6 +212,36 @@ pub fn Morning.propose(edit self, lot: Lot, deal: Deal, spare: Coins) -> (Answer
   proved require @lot() == lot and deal.price <= spare <= @market.purse(deal.buyer)
   proved require stands_on(deal.promise, @market.chain(deal.promise.curio))
   proved require (deal.buyer == :you) != (deal.promise.holder == :you)
+  claim @outcomes == old @outcomes and @collectors == old @collectors
+
+  // The dealer on the other side answers by the real chain, and by its own knowledge this hour.
+  spec dealer = if deal.promise.holder == :you { deal.buyer } else { deal.promise.holder }
+  claim is_due_answer(
+    result.0,
+    (old @market).chain(deal.promise.curio),
+    @collector(deal.promise.curio).expected_by(dealer, lot.hour),
+    deal,
+    spare,
+  )
+
+  // The deal is made if it agrees, and otherwise nothing moves.
+  claim if result.0 is :agrees(_) {
+    result.1 is some(sale)
+      and sale.buyer == :of_promise(deal)
+      and @market.sales == old @market.sales + [sale]
+  } else {
+    result.1 is none and @market == old @market
+  }
+
+  // Only the buyer's purse can shrink, by no more than the price, and other curios are left alone.
+  claim every each: Dealer {
+    @market.purse(each)
+      >= (old @market).purse(each) - if each == deal.buyer { deal.price } else { 0 }
+  }
+
+  claim every other: Curio {
+    if other != deal.promise.curio { @market.chain(other) == (old @market).chain(other) }
+  }
 
   curio = deal.promise.curio
   expected = @collector(curio).expected_by(counterparty(deal), lot.hour)

@@ -3,9 +3,12 @@
 //
 // `expected` is always the collector's price as the dealer expects it, before fame.
 import ./cast { Curio, Dealer }
-import ./chain { Bid, Chain, Coins, Payment, Percent, due_to, kept_by, pays_what_is_due, takings }
+import ./chain {
+  Bid, Chain, Coins, Payment, Percent, buyer_gets_the_same_cut, due_after_deal, due_to, kept_by,
+  pays_what_is_due, takings,
+}
 import ./collectors { with_fame }
-import ./market { Deal, Hour, Market, stands_on }
+import ./market { Deal, Hour, Market }
 
 pub data Valuation {
   bid: Bid,
@@ -121,11 +124,35 @@ pub fn bidder_gain(chain: Chain, expected: Coins, bid: Bid) -> Int {
 // The change in a dealer's purse now, and all that it would keep from the curio at noon.
 pub data Prospect { now: Int, at_noon: Int }
 
+// What the promises leave the dealer of a deal's price, less the price if it's the buyer.
+pub spec fn change_from_deal(chain: Chain, dealer: Dealer, deal: Deal) -> Int {
+  if deal.promise.place > chain.stakes.size { return 0 }
+  spent = if dealer == deal.buyer { deal.price } else { 0 }
+  due_to(dealer, chain.stakes[..deal.promise.place], 0, deal.price) - spent
+}
+
+// What the promises leave the dealer after a deal, if the curio then stays where it is until noon.
+pub spec fn due_if_dealt(chain: Chain, dealer: Dealer, expected: Int, deal: Deal) -> Int {
+  price = noon_price(expected, chain.stakes.size - 1)
+  due_after_deal(dealer, chain.stakes, deal.promise.place, deal.buyer, price)
+}
+
 // Returns where a deal leaves the dealer, if the curio then stays where it is until noon.
 pub fn value_deal(take chain: Chain, dealer: Dealer, expected: Coins, deal: Deal) -> Prospect {
-  proved require stands_on(deal.promise, chain)
+  require chain.holder(deal.promise.place) is not none
+  claim result.now == change_from_deal(old chain, dealer, deal)
+  claim result.at_noon == due_if_dealt(old chain, dealer, expected, deal)
 
   payments = chain.sell_promise(deal.promise.place, deal.buyer, deal.price)
+  proof buyer_gets_the_same_cut(
+    old chain,
+    chain,
+    deal.promise.place,
+    deal.buyer,
+    dealer,
+    noon_price(expected, chain.stakes.size - 1),
+    chain.stakes.size,
+  )
   spent = if dealer == deal.buyer { deal.price } else { 0 }
   Prospect {
     now: kept_by(payments, dealer) - spent,
@@ -133,9 +160,42 @@ pub fn value_deal(take chain: Chain, dealer: Dealer, expected: Coins, deal: Deal
   }
 }
 
+// The same as pays_as_valued, for a deal. This is only a proof.
+pub fn deal_pays_as_valued(
+  take market: Market,
+  hour: Hour,
+  deal: Deal,
+  price: Coins,
+  dealer: Dealer,
+) -> Bool {
+  proved require market.can_make(deal)
+  claim result
+
+  curio = deal.promise.curio
+  spec undealt = market.chain(curio)
+  prospect = value_deal(copy market.chain(curio), dealer, price, deal)
+  before = market.purse(dealer)
+  _ = market.sell_promise(hour, deal)
+  before_noon = market.purse(dealer)
+  proof buyer_gets_the_same_cut(
+    undealt,
+    market.chain(curio),
+    deal.promise.place,
+    deal.buyer,
+    dealer,
+    noon_price(price, undealt.stakes.size - 1),
+    undealt.stakes.size,
+  )
+  _ = market.sell_to_collector(curio, with_fame(price, market.chain(curio).resales()))
+  before_noon - before == prospect.now and market.purse(dealer) - before_noon == prospect.at_noon
+}
+
 // Returns how much better off the dealer is by noon with the deal than without it.
 pub fn deal_gain(chain: Chain, dealer: Dealer, expected: Coins, deal: Deal) -> Int {
-  proved require stands_on(deal.promise, chain)
+  claim result
+    == change_from_deal(chain, dealer, deal)
+      + due_if_dealt(chain, dealer, expected, deal)
+      - due_if_unsold(chain, dealer, expected)
 
   prospect = value_deal(chain, dealer, expected, deal)
   prospect.now + prospect.at_noon - value_unsold(chain, dealer, expected)
@@ -152,6 +212,15 @@ table faith(seller: Dealer) -> Percent {
 }
 
 pub fn Prospect.worth_to(self, dealer: Dealer) -> Int { @now + @at_noon * faith(dealer) / 100 }
+
+pub spec fn worth_of_deal(chain: Chain, dealer: Dealer, expected: Int, deal: Deal) -> Int {
+  change_from_deal(chain, dealer, deal)
+    + due_if_dealt(chain, dealer, expected, deal) * faith(dealer) / 100
+}
+
+pub spec fn worth_of_no_deal(chain: Chain, dealer: Dealer, expected: Int) -> Int {
+  due_if_unsold(chain, dealer, expected) * faith(dealer) / 100
+}
 
 // What a bid is worth to the owner, who counts only part of the coins that come at noon.
 pub spec fn worth_to_owner(chain: Chain, expected: Int, bid: Bid) -> Int {
