@@ -397,13 +397,14 @@ test "whatever the player does, the report balances and the sellers' reasons hol
   }
 }
 
-test "the report traces every coin when the player haggles over promises on every lot" (
+test "the book and the report stay true when the player haggles over promises on every lot" (
   seed: u64,
   offers: [(u8, Dealer, u8); 32],
 ) {
   var game = Game(seed)
   for at, (pick, rival, price) in offers {
     if game.offer_for(pick, rival) is some(offer) { game.haggle(offer, Int(price) % 60) }
+    game.hear("book")
     if at % 2 == 1 { game.hear("pass") }
   }
 

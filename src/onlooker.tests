@@ -14,8 +14,9 @@ data Holding {
 
 data Account { bought: Int = 0, sold: Int = 0, shares_in: Int = 0, shares_out: Int = 0 }
 
-// `trail` has the facts of each line that the report should have about this curio.
-data Page { holdings: List<Holding> = [], trail: List<Text> = [] }
+// `trail` has the facts of each line that the report should have about this curio. `prices` has
+// what the player has been told that its collector may pay, before fame.
+data Page { holdings: List<Holding> = [], trail: List<Text> = [], prices: List<Int> = [] }
 data Books { pages: List<Page>, accounts: List<Account> }
 
 // Returns just the dealers and the numbers in a line, so that its wording doesn't matter.
@@ -121,6 +122,62 @@ fn Books.note_deal(edit self, hour: Int, deal: [Text], values: [Text]) {
     and with_deal > without
 }
 
+// Returns the least and the most of a figure, over the prices that the collector may pay as it is.
+fn Page.range(self, figure: fn(Int) -> Int) -> (Int, Int) {
+  figures = @prices.map(price => figure(price + 20 * (@holdings.size - 1))).sorted()
+  (figures[0], figures[figures.size - 1])
+}
+
+fn range_text(least: Int, most: Int) -> Text {
+  if least == most { "{least}" } else { "{least} to {most}" }
+}
+
+fn Page.cut_at_noon(self, at: Int, price: Int) -> Int {
+  var amount = price
+  for place in reverse at..@holdings.size {
+    Holding { unrecovered, share, is_traded, .. } = @holdings[place]
+    if place > at and is_traded { return 0 }
+    amount = max(amount - unrecovered, 0) * share / 100
+  }
+
+  amount
+}
+
+// Returns what `book` should print, but for the offers.
+fn Books.book(self) -> List<Text> {
+  var entries = List<(Int, Text)>(), least = @accounts[Int(Dealer.you)].purse(), most = least
+  for curio in Curio.all {
+    page = @pages[Int(curio)]
+    (low, high) = page.range(price => page.at_noon(price)[Int(Dealer.you)].gain())
+    least += low
+    most += high
+    for at, Holding { dealer, unrecovered, share, lot, holder, .. } in page.holdings {
+      creditor = holder else continue
+      basis = if unrecovered > 0 { "over {unrecovered}" } else { "more" }
+      owed = "{dealer.subject} must give {creditor.object} {share}% of anything {basis}"
+      cut = page.range(price => page.cut_at_noon(at, price))
+      entries.push((lot, "  #{lot} {curio.name}: {owed} ({range_text(cut.0, cut.1)} at noon)."))
+    }
+  }
+
+  entries.sorted().map(entry => entry.1)
+    + ["If nothing more is sold, you'll have {range_text(least, most)} at noon."]
+}
+
+// `row` has the facts of the curio's row in the hour's table: owner, resales and range of prices.
+fn Page.note_stall(edit self, row: [Text]) {
+  if @holdings.is_empty() {
+    @holdings.push(Holding { dealer: dealer_of(row[0]), unrecovered: 0, share: 0 })
+  }
+
+  expect number_of(row[1]) == @holdings.size - 1
+
+  @prices = []
+  for price in number_of(row[2])..=number_of(row[row.size - 1]) by 10 {
+    @prices.push(price - 20 * (@holdings.size - 1))
+  }
+}
+
 fn Books.note_sale(edit self, hour: Int, curio: Curio, buyer: Dealer, cash: Int, share: Int) {
   expect cash <= @accounts[Int(buyer)].purse()
   lot = (hour - 8) * 4 + Int(curio) + 1
@@ -150,13 +207,13 @@ fn books_from(lines: [Text]) -> Books {
     } else if line.starts_with("--- Lot") {
       curio =
         Curio.all.first_where(each => line.contains(each.title)) else panic("expected a curio")
-      dealer = dealer_of(said[said.size - 1])
-      edit page = books.pages[Int(curio)]
-      if page.holdings.is_empty() {
-        page.holdings.push(Holding { dealer, unrecovered: 0, share: 0 })
-      }
-
-      expect page.owner() == dealer
+      expect books.pages[Int(curio)].owner() == dealer_of(said[said.size - 1])
+    } else if Curio.all.first_where(each => line.starts_with("  {each.name} ")) is some(stall) {
+      books.pages[Int(stall)].note_stall(said)
+    } else if line.starts_with("If nothing more is sold") {
+      book = books.book()
+      expect lines[at + 1 - book.size..at + 1] == book
+        and not lines[at - book.size].starts_with("  #")
     } else if line.starts_with("Sold to") {
       books.note_sale(hour, curio, dealer_of(said[0]), number_of(said[1]), number_of(said[2]))
     } else if line.contains(" sold promise ") {
