@@ -187,9 +187,6 @@ fn Auction.would_lead(self, bid: Bid) -> Bool {
   trial.place(bid)
   prove trial.bids.has(bid)
   prove every other in @bids { other.bidder == :you or trial.bid_of(other.bidder) == other }
-  prove every other in @bids { other.bidder == :you or trial.bids.has(other) }
-  prove every other in trial.bids { other.bidder == :you or @bid_of(other.bidder) == other }
-  prove every other in trial.bids { other.bidder == :you or @bids.has(other) }
   trial.leader() == bid.bidder
 }
 

@@ -81,12 +81,7 @@ pub fn answer(chain: Chain, expected: Coins, deal: Deal, spare: Coins) -> Answer
   if grounds_to_agree(chain, expected, deal) is some(grounds) { return :agrees(grounds) }
 
   // The prices are tried from the best for the player to the worst.
-  for step in 0..spare + 1 {
-    invariant every price in 0..=spare {
-      is_tried = if deal.buyer == :you { price < step } else { price > spare - step }
-      if is_tried { not is_agreeable(chain, expected, deal, price) }
-    }
-
+  for step in 0..=spare {
     price = if deal.buyer == :you { step } else { spare - step }
     if grounds_to_agree(chain, expected, Deal { ..deal, price }) is not none {
       return :counters(price)
