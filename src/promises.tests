@@ -1,5 +1,5 @@
-// The cases from the ticket on buying and selling promises. Each plays the case's lines, and checks
-// the whole reply to each one that's about promises, as far as the prompt.
+// The owner's cases on buying and selling promises. Each plays the case's lines, and checks the
+// replies about promises as far as the prompt, and the bidding after a deal as far as the hammer.
 import ./game { Game }
 
 fn Game.play_through(edit self, lines: Str) {
@@ -365,5 +365,87 @@ test "a first holder who buys back is a later holder" {
       You        150        54     205            0             0        301
       600 at dawn + 880 from collectors = 1480 at noon.
       Each cut was rounded down, and the leftover stayed with its payer.
+    """)
+}
+
+test "a dealer who has paid for a promise stands by its bid" {
+  var game = Game(8)
+  game.play_through("accept fen, sell 1 fen 38")
+  expect game.reply_to("pass").starts_with("Sold to Marta for 135 + 60%!")
+  expect game.reply_to("why").contains("""
+      Marta  135 + 60%   135       0         57       0       12      180  <- chosen
+      Fen     37 + 70%    37       0        135       0       27      145
+    """)
+}
+
+test "a dealer with nothing new to offer doesn't counter, and its bid can still be accepted" {
+  var game = Game(16)
+  game.play_through("pass, buy 1 70, pass, sell 1 fen 38")
+  expect game.reply_to("ask fen 37 100") == "Fen: \"No. You've had my last word.\""
+  expect game.reply_to("accept fen").starts_with("""
+    Sold to Fen for 37 + 70%!
+      You got 37 and kept it all.
+    """)
+}
+
+test "a dealer whom a deal has made poorer raises its share, and can win" {
+  var game = Game(59)
+  game.play_through("pass, accept marta, sell 2 fen 103")
+  expect game.reply_to("pass").starts_with("""
+    Osip raises to 105 + 70%.
+    Fen raises to 111 + 70%.
+    Sold to Fen for 111 + 70%!
+    """)
+  expect game.reply_to("why").contains("""
+      Osip  105 + 70%   105       0         52       0       16      141
+      Fen   111 + 70%   111       0         48       0       15      144  <- chosen
+    """)
+}
+
+test "a dealer whom a deal has made poorer counters with a bigger share" {
+  var game = Game(25)
+  game.play_through("pass, buy 1 35, pass, sell 1 marta 9")
+  expect game.reply_to("ask marta 80 100") == "Marta: \"Too steep. I could go to 80 + 40%.\""
+  expect game.reply_to("accept marta").starts_with("Sold to Marta for 80 + 40%!")
+}
+
+test "a dealer whom a deal has made poorer answers the player's bid with a bigger share" {
+  var game = Game(1)
+  game.play_through("accept fen, sell 1 marta 15")
+  expect game.reply_to("bid 200 30").starts_with("""
+    You bid 200 + 30%.
+    Marta raises to 135 + 70%.
+    Osip raises to 82 + 30%.
+    Sold to you for 200 + 30%!
+    """)
+  expect game.reply_to("why").contains("""
+      You    200 + 30%   200       0          0       0        0      200  <- chosen
+      Marta  135 + 70%   135       0          0       0        0      135
+      Osip    82 + 30%    82       0          0       0        0       82
+    """)
+}
+
+test "a lighter purse still limits a raise in cash, and the next lot starts afresh" {
+  var game = Game(1)
+  game.play_through("accept fen, sell 1 osip 79")
+  shown = game.reply_to("pass")
+  expect shown.starts_with("Osip raises to 49 + 70%.\nSold to Marta for 135 + 50%!")
+  expect shown.contains("Osip bids 49 + 55%.")
+
+  // Fen stood by 37 coins on lot 2, and now stakes half of the 37 that it has left.
+  game = Game(8)
+  game.play_through("accept fen, sell 1 fen 38")
+  expect game.reply_to("pass").contains("Fen bids 18 + 70%.")
+}
+
+test "a dealer whom a deal has made richer may offer more cash with a smaller share" {
+  var game = Game(154)
+  game.play_through("pass")
+  expect game.reply_to("pass").contains("Marta bids 106 + 35%.")
+  game.play_through("buy 2 48")
+  expect game.reply_to("pass").starts_with("""
+    Marta raises to 147 + 10%.
+    Osip raises to 132 + 30%.
+    Sold to Marta for 147 + 10%!
     """)
 }
