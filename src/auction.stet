@@ -23,11 +23,33 @@ pub type Auction {
   // Nobody has two bids in.
   claim every bid in @bids { @bid_of(bid.bidder) == bid }
   claim every rival in @rivals { rival.bidder.dealer != :you }
+  claim are_different_dealers(@bidders())
   // A computer dealer's bid is worked out from its own expectation and its own purse at the time,
   // and it still has the cash.
   claim every bid in @bids {
     bid.bidder == :you or any rival in @rivals { stands_by(rival, bid, @chain) }
   }
+  claim every method { @honours_bids_of(old self) }
+
+// Each computer dealer's bid stands, or has more cash, or has the same cash and a bigger share. It
+// goes only if the dealer has left.
+spec fn Auction.honours_bids_of(self, earlier: Auction) -> Bool {
+  every dealer: Dealer {
+    if dealer != :you and earlier.bid_of(dealer) is some(was) {
+      if @bid_of(dealer) is some(now) {
+        now.cash > was.cash or (now.cash == was.cash and now.share >= was.share)
+      } else {
+        not @has_rival(dealer)
+      }
+    }
+  }
+}
+
+pub spec fn are_different_dealers(bidders: [Bidder]) -> Bool {
+  every i, a in bidders {
+    every j, b in bidders { i == j or a.dealer != b.dealer }
+  }
+}
 
 spec fn stands_by(rival: Rival, bid: Bid, chain: Chain) -> Bool {
   bid.cash <= rival.bidder.purse
@@ -62,6 +84,7 @@ pub spec fn Auction.keeps_bids_of(self, earlier: Auction) -> Bool {
 // Returns an auction in which the rivals have made their opening bids.
 pub fn Auction.new(chain: Chain, seller_expects: Coins, rivals: [Bidder]) -> Auction {
   proved require every bidder in rivals { bidder.dealer != :you }
+  proved require are_different_dealers(rivals)
   claim result.is_for(chain, seller_expects) and result.bidders() == rivals
   claim result.bid_of(:you) is none
 

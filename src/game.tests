@@ -386,6 +386,7 @@ test "whatever the player does, the report balances and the sellers' reasons hol
   }
 
   onlooker.expect_report_traces_every_coin(lines)
+  onlooker.expect_dealers_only_raise(lines)
   for outcome in copy game.morning.outcomes {
     if outcome.seller == :you { continue }
 
@@ -409,4 +410,26 @@ test "the book and the report stay true when the player haggles over promises on
   }
 
   onlooker.expect_report_traces_every_coin(game.take_output())
+}
+
+test "no dealer lowers its bid, whatever deals come between its bids" (
+  seed: u64,
+  rounds: [(u8, Dealer, u8, Bool); 32],
+) {
+  var game = Game(seed)
+  for at, (pick, rival, price, draws_bids) in rounds {
+    if game.offer_for(pick, rival) is some(offer) { game.haggle(offer, Int(price) % 60) }
+
+    // Steep terms draw a counter, and a leading bid draws raises.
+    block = copy game.block else break
+    if draws_bids and block.auction.seller() == :you {
+      game.hear("ask {rival.name} {block.auction.cash_bid_by(rival)} 100")
+    } else if draws_bids and game.leading_bid(30) is some(bid) {
+      game.hear(terms(bid))
+    }
+
+    if at % 2 == 1 { game.hear("pass") }
+  }
+
+  onlooker.expect_dealers_only_raise(game.take_output())
 }

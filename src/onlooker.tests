@@ -273,3 +273,20 @@ pub fn expect_every_bid_is_weighed(lines: [Text], lot_number: Int, reasons: [Tex
   keep = reasons.find_where(row => row.starts_with("  Keep")) else panic("a row is missing")
   expect reasons[2..keep].map(row => copy facts(row)[..3]) == standing
 }
+
+// On one lot, each bid or counter that a computer dealer calls out has more cash than its last, or
+// the same cash and a bigger share.
+pub fn expect_dealers_only_raise(lines: [Text]) {
+  var standing = Map<Text, (Int, Int)>()
+  for line in lines {
+    if line.starts_with("--- Lot") { standing = Map() }
+    if not [" bids ", " raises to ", " I could go to "].any(verb => line.contains(verb)) {
+      continue
+    }
+
+    said = facts(line.replace(": \"", " ").trim_suffix("\""))
+    bid = (number_of(said[1]), number_of(said[2]))
+    if standing.get(said[0]) is some(last) { expect bid > last }
+    standing[said[0]] = bid
+  }
+}
