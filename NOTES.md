@@ -1,9 +1,6 @@
 # Notes
 
 ## Open questions
-- **May a dealer who has just paid for a promise lower its bid?** The ticket says that bidding goes
-  on from the new purses. Here its standing bid stays, but its next one is worked out from the
-  lighter purse. So a "raise" or a counter can have less cash than the bid that it replaces.
 - **Can a deal be weighed while its curio is on the block?** The ticket lets `weigh` off only the
   spare cash and the offers, so here it's refused, as the deal would be.
 
@@ -22,6 +19,9 @@
 8. A deal's payments add up exactly to its price, and the closing report still traces every coin.
 9. A dealer makes only a deal that it values above no deal, by its own knowledge, and shows the
    values that it used.
+10. On one lot, each new bid from a computer dealer has more cash than its last, or the same cash and
+    a bigger share.
+11. A dealer can always pay its standing bid, and bids only by its own knowledge.
 
 ## Other rules
 - Everyone starts with 150 coins and one curio, and knows the collector of a different curio.
@@ -40,9 +40,14 @@
 - A computer seller counts only part of the coins that would come at noon: Marta 70%, Osip 80% and
   Fen 90%. Of bids that it values equally, the earlier wins.
 - As buyers, Marta likes to promise 10%, Osip 30% and Fen 50%. They go up to 70% when short of cash.
-- The player has three tries on a lot. A new bid replaces the old one, and rivals may answer each.
-  A bid that's behind as it's made draws a hint if a try is left. A line that's refused costs no
-  try.
+- The cash in a dealer's bid is limited to its usual part of its purse as it stands (Marta 90%, Osip
+  70% and Fen 50%), or to the cash in its standing bid if that's more. Each lot starts afresh.
+- A dealer with nothing new to offer keeps its bid and its place, and no raise is printed. In place of
+  a counter it says "No. You've had my last word."
+- A dealer whom a deal has made richer may raise to more cash with a smaller share.
+- The player has three tries on a lot. A new bid replaces the old one, even if it's lower, and rivals
+  may answer each. A bid that's behind as it's made draws a hint if a try is left. A line that's
+  refused costs no try.
 - Cuts are rounded down, so a seller now and then values a little less cash a coin higher, and a
   hint may name less than the player bid.
 - What `weigh` says that buying would gain is measured against the curio staying where it is until

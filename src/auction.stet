@@ -24,8 +24,8 @@ pub type Auction {
   claim every bid in @bids { @bid_of(bid.bidder) == bid }
   claim every rival in @rivals { rival.bidder.dealer != :you }
   claim are_different_dealers(@bidders())
-  // A computer dealer's bid is worked out from its own expectation and its own purse at the time,
-  // and it still has the cash.
+  // A computer dealer's bid is worked out from its own expectation, and its own purse and standing
+  // bid at the time. It still has the cash.
   claim every bid in @bids {
     bid.bidder == :you or any rival in @rivals { stands_by(rival, bid, @chain) }
   }
@@ -52,13 +52,16 @@ pub spec fn are_different_dealers(bidders: [Bidder]) -> Bool {
 }
 
 spec fn stands_by(rival: Rival, bid: Bid, chain: Chain) -> Bool {
-  bid.cash <= rival.bidder.purse
-    and any purse: Coins { is_offer(bid, Bidder { ..rival.bidder, purse }, chain) }
+  bid.cash <= rival.bidder.purse and any purse: Coins {
+    any standing: Bid? {
+      is_offer(bid, Bidder { ..rival.bidder, purse }, chain, standing)
+    }
+  }
 }
 
-spec fn is_offer(bid: Bid, bidder: Bidder, chain: Chain) -> Bool {
+spec fn is_offer(bid: Bid, bidder: Bidder, chain: Chain, standing: Bid?) -> Bool {
   bid.bidder == bidder.dealer and bid.cash <= bidder.purse and any margin in margins {
-    bidder.offer(chain, margin) returns _ and bidder.offer(chain, margin) == bid
+    bidder.offer(chain, margin, standing) returns _ and bidder.offer(chain, margin, standing) == bid
   }
 }
 
@@ -143,7 +146,8 @@ pub fn Auction.has_rival(self, dealer: Dealer) -> Bool {
 
 // Replaces the bidder's earlier bid. A bid that's repeated keeps its place.
 pub fn Auction.place(edit self, bid: Bid) {
-  proved require bid.bidder == :you or any rival in @rivals { is_offer(bid, rival.bidder, @chain) }
+  proved require bid.bidder == :you
+    or any rival in @rivals { is_offer(bid, rival.bidder, @chain, @bid_of(bid.bidder)) }
   claim @bid_of(bid.bidder) == bid and @continues(old self)
   claim every other: Dealer {
     if other != bid.bidder { @bid_of(other) == (old self).bid_of(other) }
@@ -160,7 +164,8 @@ fn Auction.give_ground(edit self, seat: Size) -> Bool {
 
   margin = margins.get(@rivals[seat].rounds) else return false
   @rivals[seat].rounds += 1
-  if @rivals[seat].bidder.offer(@chain, margin) is some(bid) { @place(bid) }
+  bidder = @rivals[seat].bidder
+  if bidder.offer(@chain, margin, @bid_of(bidder.dealer)) is some(bid) { @place(bid) }
   true
 }
 

@@ -65,3 +65,14 @@ test "an insulted rival walks out with its bid" {
   expect auction.ask(cash_from(:marta, 161)) == :walks_out
   expect not auction.has_rival(:marta) and auction.bids.map(bid => bid.bidder) == [:fen]
 }
+
+test "a rival with nothing new to offer keeps its place" {
+  short = Bidder { dealer: :fen, purse: 60, expected: 200 }
+  var auction = Auction(Chain(:you), 300, [short, marta])
+  opening = copy auction.bids
+  expect opening[0] == Bid { bidder: :fen, cash: 30, share: 70 }
+
+  auction.rivals[0].bidder.purse = 30
+  expect auction.ask(Bid { bidder: :fen, cash: 30, share: 100 }) == :stands_firm
+  expect auction.bids == opening
+}

@@ -249,14 +249,14 @@ test "offers last the hour, and unused ones lapse" {
   expect game.reply("book").contains("You have 3 offers left this hour.")
 }
 
-test "after a deal, a rival's bid stands and its next comes from its new purse" {
+test "after a deal, a rival's bid stands and its next keeps the cash that it had bid" {
   var game = game_after("accept osip")
 
-  // Osip has 45 coins, and 31 of them are in his bid. He stakes 70% of his purse.
+  // Osip has 45 coins, and 31 of them are in his bid. That's more than 70% of what he'll have left.
   expect game.reply("sell 1 osip 14")
     .starts_with("You sold promise 1 to Osip for 14, which ends it.")
   expect game.block?.auction.bid_of(:osip) == Bid { bidder: :osip, cash: 31, share: 30 }
-  expect game.reply("pass").starts_with("Osip raises to 21 + 70%.")
+  expect game.reply("pass").starts_with("Osip raises to 31 + 70%.")
   expect not game.reply("market").contains("Promises on the vase")
 }
 

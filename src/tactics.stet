@@ -18,13 +18,25 @@ table habit(dealer: Dealer) -> Habit {
 // All that a dealer brings to an auction. `expected` is the collector's price, before fame.
 pub data Bidder { dealer: Dealer, purse: Coins, expected: Coins }
 
-// Returns the most generous bid in the dealer's style that should still gain it `margin` coins.
-// It adds cash to its usual share, and promises more only when the cash runs out.
-pub fn Bidder.offer(self, chain: Chain, margin: Coins) -> Bid? {
-  claim if result is some(bid) { bid.bidder == @dealer and bid.cash <= @purse }
+fn is_raise(bid: Bid, standing: Bid?) -> Bool {
+  last = standing else return true
+  (bid.cash, bid.share) > (last.cash, last.share)
+}
+
+// Returns the most generous new bid in the dealer's style that should still gain it `margin` coins.
+// It adds cash to its usual share, and promises more only when the cash runs out. A deal may have
+// lightened its purse, but it still has the cash in its standing bid.
+pub fn Bidder.offer(self, chain: Chain, margin: Coins, standing: Bid?) -> Bid? {
+  claim if result is some(bid) {
+    bid.bidder == @dealer and bid.cash <= max(@purse, standing?.cash else 0)
+  }
+
+  claim if result is some(bid) and standing is some(last) {
+    bid.cash > last.cash or (bid.cash == last.cash and bid.share > last.share)
+  }
 
   usual = habit(@dealer)
-  budget = @purse * usual.stake / 100
+  budget = max(@purse * usual.stake / 100, standing?.cash else 0)
   var ladder = List<Bid>()
   for cash in 0..budget {
     ladder.push(Bid { bidder: @dealer, cash, share: usual.share })
@@ -34,5 +46,5 @@ pub fn Bidder.offer(self, chain: Chain, margin: Coins) -> Bid? {
     ladder.push(Bid { bidder: @dealer, cash: budget, share })
   }
 
-  ladder.last_where(bid => bidder_gain(chain, @expected, bid) >= margin)
+  ladder.last_where(bid => is_raise(bid, standing) and bidder_gain(chain, @expected, bid) >= margin)
 }
