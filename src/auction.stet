@@ -33,7 +33,7 @@ pub type Auction {
 
 // Each computer dealer's bid stands, or has more cash, or has the same cash and a bigger share. It
 // goes only if the dealer has left.
-spec fn Auction.honours_bids_of(self, earlier: Auction) -> Bool {
+pub spec fn Auction.honours_bids_of(self, earlier: Auction) -> Bool {
   every dealer: Dealer {
     if dealer != :you and earlier.bid_of(dealer) is some(was) {
       if @bid_of(dealer) is some(now) {
@@ -280,6 +280,11 @@ pub type Reply = agrees | counters(Bid) | stands_firm | walks_out
 // Puts the seller's terms to the rival that they name.
 pub fn Auction.ask(edit self, terms: Bid) -> Reply {
   claim @continues(old self) and @bid_of(:you) == (old self).bid_of(:you)
+
+  // A counter is the rival's new bid.
+  claim if result is :counters(bid) {
+    @bid_of(terms.bidder) == bid and (old self).bid_of(terms.bidder) != bid
+  }
 
   // The rival answers by its own expectation.
   claim any bidder in (old self).bidders() {

@@ -40,6 +40,13 @@ pub spec fn Game.remembers(self, earlier: Game) -> Bool {
   earlier.morning.outcomes.is_prefix_of(@morning.outcomes)
 }
 
+// If that lot is still open, no computer dealer has lowered its bid.
+spec fn Game.honours_bids_on(self, earlier: Block) -> Bool {
+  if @block is some(block) and block.lot == earlier.lot {
+    block.auction.honours_bids_of(earlier.auction)
+  }
+}
+
 spec fn offers_to_sell(move: Move, bid: Bid, block: Block?) -> Bool {
   move == :ask(bid) or (move == :accept(bid.bidder) and block?.auction.bid_of(bid.bidder) == bid)
 }
@@ -61,6 +68,7 @@ pub fn Game.take_output(edit self) -> List<Text> { replace(edit @output, []) }
 
 pub fn Game.hear(edit self, line: Str) {
   claim @remembers(old self)
+  claim if old @block is some(block) { @honours_bids_on(block) }
 
   // A bid that the player can make is recorded, and no other line changes the player's bid.
   claim if old @block is some(block) {
@@ -186,6 +194,7 @@ fn Game.deal_for(self, lot: Lot, offer: Offer) -> Deal {
 fn Game.play(edit self, move: Move) {
   proved require if move is :bid(bid) { bid.bidder == :you }
   claim @remembers(old self)
+  claim if old @block is some(block) { @honours_bids_on(block) }
   claim if old @block is some(block) {
     if move is :bid(bid) and (old @morning).market.can_bid(block.lot.curio, bid) {
       @bid_on_record(block.lot) == bid
@@ -252,7 +261,7 @@ fn Game.bid(edit self, take block: Block, bid: Bid) {
   proved require block.is_due_in(@morning) and bid.bidder == :you
   claim succeeds == (old @morning).market.can_bid((old block).lot.curio, bid)
   claim if succeeds {
-    @remembers(old self) and @bid_on_record((old block).lot) == bid
+    @remembers(old self) and @bid_on_record((old block).lot) == bid and @honours_bids_on(old block)
   } else {
     self == old self
   }
@@ -346,6 +355,7 @@ fn Game.accept(edit self, block: Block, dealer: Dealer) {
 
 fn Game.ask(edit self, take block: Block, wanted: Bid) {
   proved require block.is_due_in(@morning)
+  claim if succeeds { @honours_bids_on(old block) }
   claim before Market.sell(_, _, curio, sold_on) {
     curio == (old block).lot.curio and sold_on == wanted
   }
