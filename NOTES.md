@@ -1,8 +1,7 @@
 # Notes
 
 ## Open questions
-- **Can a deal be weighed while its curio is on the block?** The ticket lets `weigh` off only the
-  spare cash and the offers, so here it's refused, as the deal would be.
+None.
 
 ## What must always hold
 1. The payments from a sale add up exactly to its price.
@@ -80,7 +79,8 @@
 - An offer is refused, and changes nothing, for the first of these that applies: it's malformed or
   noon has come; no such promise stands; the player is selling one that they don't hold, or buying one
   that they do; its curio is on the block; no offer is left; the buyer can't spare the price.
-- `weigh buy` and `weigh sell` are free, and need no spare cash or offer left.
+- `weigh buy` and `weigh sell` are free, and need no spare cash or offer left. A deal can't be weighed
+  while its curio is on the block.
 - `book` lists every standing promise by number, 0% ones too, with its cut at noon if nothing more is
   sold. Then it gives the player's purse at noon on that footing, and the offers left.
 - Payouts, listed promises, bids, hints, `weigh` and `why` follow each promise to its holder.

@@ -449,3 +449,10 @@ test "a dealer whom a deal has made richer may offer more cash with a smaller sh
     Sold to Marta for 147 + 10%!
     """)
 }
+
+test "a deal can't be weighed while its curio is on the block" {
+  var game = Game(1)
+  game.play_through("accept fen, sell 1 osip 79")
+  game.pass_lots(3)
+  expect game.reply_to("weigh buy 1 10") == "The vase is on the block. Wait until its lot closes."
+}
