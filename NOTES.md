@@ -1,7 +1,12 @@
 # Notes
 
 ## Open questions
-None.
+- Should a dealer be bound by a price that it would no longer agree to? The ticket lets `deal` wait for
+  a later lot, but a resale or a new hour's guess can change what the promise is worth, and rule 9
+  forbids a deal that the dealer doesn't value above no deal. For now rule 9 wins: `deal` is refused
+  with "Fen won't agree to 71 now.", and the price stays on the table.
+- Should `deal` work while the promise's curio is on the block? The ticket doesn't say. For now it has
+  to wait for that lot to close, as an offer does, since the lot's bids were made on the chain as it is.
 
 ## What must always hold
 1. The payments from a sale add up exactly to its price.
@@ -21,6 +26,9 @@ None.
 10. On one lot, each new bid from a computer dealer has more cash than its last, or the same cash and
     a bigger share.
 11. A dealer can always pay its standing bid, and bids only by its own knowledge.
+12. `deal` trades only the promise that was priced, with the dealer who named the price, at that price,
+    and only once.
+13. `deal` never changes how many offers or tries I have left.
 
 ## Other rules
 - Everyone starts with 150 coins and one curio, and knows the collector of a different curio.
@@ -79,6 +87,14 @@ None.
 - An offer is refused, and changes nothing, for the first of these that applies: it's malformed or
   noon has come; no such promise stands; the player is selling one that they don't hold, or buying one
   that they do; its curio is on the block; no offer is left; the buyer can't spare the price.
+- `deal` takes the price on the table, on this lot or a later one, and prints what an agreed offer does,
+  with the dealer's values and the offers left as they are now. It needs no offer left.
+- The price on the table is the one named in answer to the latest answered offer for a promise. "No
+  deal.", an agreed offer or taking the price clears it, and nothing else does.
+- `deal` is refused, and changes nothing, for the first of these that applies: something follows the
+  word; noon has come; there's no price on the table; the promise's curio is on the block; the buyer
+  can't spare the price now; the dealer no longer values the deal above no deal. It never draws a new
+  price, which takes an offer.
 - `weigh buy` and `weigh sell` are free, and need no spare cash or offer left. A deal can't be weighed
   while its curio is on the block.
 - `book` lists every standing promise by number, 0% ones too, with its cut at noon if nothing more is
