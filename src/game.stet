@@ -1,9 +1,10 @@
 // The conversation with the player: a line comes in, and lines go out. It uses no ports.
 import ./auction { Auction }
+import ./bargaining { Answer }
 import ./cast { Dealer }
 import ./chain { Bid }
 import ./commands { Move, Offer, Refusal }
-import ./market { Deal, Hour, Market, stands_on }
+import ./market { Deal, Hour, Market, Promise, Sale, stands_on }
 import ./morning { Lot, Morning }
 import ./report
 import ./screens
@@ -183,11 +184,14 @@ fn Game.deal_for(self, lot: Lot, offer: Offer) -> Deal {
     fail Refusal { message: "Promise {number} isn't yours to sell." }
   }
 
+  check_off_the_block(promise, lot)
+  Deal { promise, buyer, price }
+}
+
+fn check_off_the_block(promise: Promise, lot: Lot) {
   if promise.curio == lot.curio {
     fail Refusal { message: "The {lot.curio.name} is on the block. Wait until its lot closes." }
   }
-
-  Deal { promise, buyer, price }
 }
 
 // A move works on a copy of the block, and either puts that back or opens the next lot.
@@ -419,18 +423,33 @@ fn Game.offer(edit self, take block: Block, offer: Offer) {
       and after.auction.bids == (old block).auction.bids
   }
 
-  // The buyer can spare its purse less the cash in its standing bid.
-  claim before Morning.propose(_, _, deal, spare) {
-    is_meant_by(deal, offer)
-      and spare
-        == (old @morning).market.purse(deal.buyer)
-          - ((old block).auction.bid_of(deal.buyer)?.cash else 0)
-  }
+  claim before Morning.propose(_, _, deal, _) { is_meant_by(deal, offer) }
 
   lot = block.lot
   deal = @deal_for(lot, offer)
   if @offers_left(lot.hour) == 0 {
     fail Refusal { message: "The dealers have heard enough offers this hour." }
+  }
+
+  (answer, sale) = @put_to_dealer(block, deal)
+  @offers.push(lot.hour)
+  @output += screens.reply(deal, answer, sale)
+  @announce_offers(lot.hour)
+}
+
+// Makes the deal if the buyer can spare the price and the dealer agrees. It prints nothing.
+fn Game.put_to_dealer(edit self, take block: Block, deal: Deal) -> (Answer, Sale?) {
+  proved require block.is_due_in(@morning) and deal.promise.curio != block.lot.curio
+  proved require stands_on(deal.promise, @morning.market.chain(deal.promise.curio))
+  proved require (deal.buyer == :you) != (deal.promise.holder == :you)
+  claim if fails { self == old self }
+
+  // The buyer can spare its purse less the cash in its standing bid.
+  claim before Morning.propose(_, _, proposed, spare) {
+    proposed == deal
+      and spare
+        == (old @morning).market.purse(deal.buyer)
+          - ((old block).auction.bid_of(deal.buyer)?.cash else 0)
   }
 
   spare = @morning.market.purse(deal.buyer) - block.auction.cash_bid_by(deal.buyer)
@@ -439,10 +458,8 @@ fn Game.offer(edit self, take block: Block, offer: Offer) {
   }
 
   @block = none
-  (answer, sale) = @morning.propose(lot, deal, spare)
+  (answer, sale) = @morning.propose(block.lot, deal, spare)
   block.auction.recount(@morning.market)
   @block = block
-  @offers.push(lot.hour)
-  @output += screens.reply(deal, answer, sale)
-  @announce_offers(lot.hour)
+  (answer, sale)
 }
