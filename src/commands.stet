@@ -6,7 +6,14 @@ import ./chain { Bid, Coins, Percent }
 pub data Offer { number: Int, buyer: Dealer, price: Coins }
 
 // These change the game.
-pub type Move = bid(Bid) | ask(Bid) | accept(Dealer) | offer(Offer) | pass | wait_for_noon
+pub type Move =
+  | bid(Bid)
+  | ask(Bid)
+  | accept(Dealer)
+  | offer(Offer)
+  | take_price
+  | pass
+  | wait_for_noon
 
 pub type Command =
   | move(Move)
@@ -37,6 +44,7 @@ pub fn parse(line: Str) -> Command {
     ["ask"] | ["accept"] => fail Refusal { message: which_rival }
     ["pass"] | ["p"] | ["keep"] => :move(:pass)
     ["buy" | "sell", ..] => :move(:offer(parse_offer(words)))
+    ["deal"] => :move(:take_price)
     ["noon"] => :move(:wait_for_noon)
     ["weigh", "buy" | "sell", ..] => :weigh_offer(parse_offer(words[1..]))
     ["weigh", ..] => :weigh(parse_terms(:you, words[1..]))

@@ -1,6 +1,6 @@
 // The conversation with the player: a line comes in, and lines go out. It uses no ports.
 import ./auction { Auction }
-import ./bargaining { Answer }
+import ./bargaining { Answer, counterparty }
 import ./cast { Dealer }
 import ./chain { Bid }
 import ./commands { Move, Offer, Refusal }
@@ -20,11 +20,20 @@ pub type Game {
   morning: Morning,
   block: Block? = none,     // This is none between lots, and once the collectors have come.
   offers: List<Hour> = [],  // This has the hour of each offer that a dealer has answered.
+  on_table: Deal? = none,   // This is at the price that a dealer named in answer to the last one.
   output: List<Text> = [],
   pub readonly has_quit: Bool = false,
 }
   claim if @block is some(block) { block.is_due_in(@morning) }
   claim every hour: Hour { @offers.count(each => each == hour) <= 3 }
+  // The promise on the table is still with the holder that it had when it was priced.
+  claim if @on_table is some(deal) { is_open_to_player(deal, @morning) }
+
+// The promise stands, and the player is on just one side of the deal.
+spec fn is_open_to_player(deal: Deal, morning: Morning) -> Bool {
+  stands_on(deal.promise, morning.market.chain(deal.promise.curio))
+    and (deal.buyer == :you) != (deal.promise.holder == :you)
+}
 
 spec fn Block.is_due_in(self, morning: Morning) -> Bool { morning.is_holding(@lot, @auction) }
 
@@ -88,13 +97,17 @@ pub fn Game.hear(edit self, line: Str) {
     }
   }
 
-  // A promise is put to a dealer only on a line that offers it, to that buyer and at that price.
+  // A promise is put to a dealer only on a line that offers it, to that buyer and at that price, or
+  // that takes the price on the table.
   claim before Morning.propose(_, _, deal, _) {
-    commands.parse(line) returns :move(:offer(offer)) and is_meant_by(deal, offer)
+    (commands.parse(line) returns :move(:offer(offer)) and is_meant_by(deal, offer))
+      or (commands.parse(line) returns :move(:take_price) and old @on_table == deal)
   }
 
   // A line that's refused only draws a remark.
-  claim if Game.obey failed { @morning == old @morning and @block == old @block }
+  claim if Game.obey failed {
+    @morning == old @morning and @block == old @block and @on_table == old @on_table
+  }
 
   @obey(line) catch refusal { @say(refusal.message) }
   if not @has_quit { @prompt() }
@@ -168,8 +181,7 @@ fn Game.current_block(self) -> Block {
 fn Game.deal_for(self, lot: Lot, offer: Offer) -> Deal {
   claim if succeeds {
     is_meant_by(result, offer)
-      and stands_on(result.promise, @morning.market.chain(result.promise.curio))
-      and (result.buyer == :you) != (result.promise.holder == :you)
+      and is_open_to_player(result, @morning)
       and result.promise.curio != lot.curio
   }
 
@@ -213,6 +225,7 @@ fn Game.play(edit self, move: Move) {
     :ask(wanted) => @ask(block, wanted)
     :accept(dealer) => @accept(block, dealer)
     :offer(offer) => @offer(block, offer)
+    :take_price => @take_price(block)
     :pass => @pass(block)
     :wait_for_noon => @wait_for_noon()
   }
@@ -433,16 +446,35 @@ fn Game.offer(edit self, take block: Block, offer: Offer) {
 
   (answer, sale) = @put_to_dealer(block, deal)
   @offers.push(lot.hour)
+  @on_table = if answer is :counters(price) { Deal { ..deal, price } } else { none }
   @output += screens.reply(deal, answer, sale)
   @announce_offers(lot.hour)
 }
 
-// Makes the deal if the buyer can spare the price and the dealer agrees. It prints nothing.
+fn Game.take_price(edit self, take block: Block) {
+  proved require block.is_due_in(@morning)
+  claim if fails { self == old self }
+
+  lot = block.lot
+  deal = copy @on_table else fail Refusal { message: "There's no price on the table." }
+  check_off_the_block(deal.promise, lot)
+
+  // The dealer is asked again, since a resale or a new hour may have changed the promise's worth.
+  (answer, sale) = @put_to_dealer(block, deal)
+  if answer is not :agrees(_) {
+    fail Refusal { message: "{counterparty(deal).subject} won't agree to {deal.price} now." }
+  }
+
+  @output += screens.reply(deal, answer, sale)
+  @announce_offers(lot.hour)
+}
+
+// Makes the deal, and clears the table, if the buyer can spare the price and the dealer agrees. It
+// prints nothing.
 fn Game.put_to_dealer(edit self, take block: Block, deal: Deal) -> (Answer, Sale?) {
   proved require block.is_due_in(@morning) and deal.promise.curio != block.lot.curio
-  proved require stands_on(deal.promise, @morning.market.chain(deal.promise.curio))
-  proved require (deal.buyer == :you) != (deal.promise.holder == :you)
-  claim if fails { self == old self }
+  proved require is_open_to_player(deal, @morning)
+  claim if fails or result.0 is not :agrees(_) { self == old self }
 
   // The buyer can spare its purse less the cash in its standing bid.
   claim before Morning.propose(_, _, proposed, spare) {
@@ -459,7 +491,11 @@ fn Game.put_to_dealer(edit self, take block: Block, deal: Deal) -> (Answer, Sale
 
   @block = none
   (answer, sale) = @morning.propose(block.lot, deal, spare)
-  block.auction.recount(@morning.market)
+  if answer is :agrees(_) {
+    block.auction.recount(@morning.market)
+    @on_table = none
+  }
+
   @block = block
   (answer, sale)
 }

@@ -241,6 +241,49 @@ test "an offer is refused for the first reason that applies, and changes nothing
   expect game == untouched
 }
 
+test "deal is refused for the first reason that applies, and changes nothing" {
+  // Fen names 71 for promise 1, on the vase, on lot 2. It names 1 for promise 2 on lot 3.
+  selling = "accept osip, sell 1 fen 72"
+  buying = "accept osip, pass, buy 2 0"
+  (before, lots, message) = each(
+    (selling, 15, "The trading is over."),
+    ("keep, bid 1", 0, "There's no price on the table."),
+    ("ask fen 0 100", 0, "There's no price on the table."),
+    (selling, 3, "The vase is on the block. Wait until its lot closes."),
+    (buying, 3, "The clock is on the block. Wait until its lot closes."),
+    (selling, 4, "Fen can only spare 49 coins."),
+    (selling, 8, "Fen won't agree to 71 now."),  // The vase has been resold twice.
+    (buying, 2, "Fen won't agree to 1 now."),    // Only the hour has changed.
+  )
+  var game = game_after(before)
+  for _ in 0..lots { _ = game.reply("pass") }
+  untouched = copy game
+  expect game.reply("deal").starts_with("{message}\n> ")
+  expect game == untouched
+}
+
+test "deal can't spend the cash in the player's bid, and works once that's lowered" {
+  var game = Game(16)
+  for line in ["pass", "buy 1 0", "bid 81 0"] { _ = game.reply(line) }
+  expect game.reply("deal").starts_with("You can only spare 69 coins.")
+
+  _ = game.reply("bid 80 0")
+  shown = game.reply("deal")
+  expect shown.starts_with("Osip sold promise 1 to you for 70.")
+  expect shown.ends_with("> You have 80 coins and 1 try. bid CASH SHARE, or pass?")
+}
+
+test "a price can be taken in a later hour, with that hour's values and offers" {
+  var game = Game(16)
+  for line in ["pass", "buy 1 0", "pass", "pass", "pass", "pass"] { _ = game.reply(line) }
+  expect game.reply("deal").starts_with("""
+    Osip sold promise 1 to you for 70.
+      Osip got 70 and kept it all.
+      Osip expects 180 for the vase, and values the deal at 70 against 0 for no deal.
+    You have 3 offers left this hour.
+    """)
+}
+
 test "offers last the hour, and unused ones lapse" {
   var game = game_after("accept osip, sell 1 fen 99, pass, pass")
   expect game.reply("book").contains("You have 2 offers left this hour.")
@@ -262,7 +305,7 @@ test "after a deal, a rival's bid stands and its next keeps the cash that it had
 
 test "help lists the commands for promises" {
   var game = new_game()
-  command = each("book", "buy 3 40", "sell 3 fen 40", "weigh buy 3 40")
+  command = each("book", "buy 3 40", "sell 3 fen 40", "deal ", "weigh buy 3 40")
   expect game.reply("help").contains("\n  {command}")
 }
 

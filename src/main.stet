@@ -25,7 +25,7 @@ claim never uses Morning.close_by_appraisal except [Game.let_seller_choose]
 claim never uses Morning.close_by_player except [Game.hear, Game.wait_for_noon]
 claim never uses Market.sell_promise except [Morning.propose]
 claim never uses Morning.propose except [Game.put_to_dealer]
-claim never uses Game.put_to_dealer except [Game.offer]
+claim never uses Game.put_to_dealer except [Game.offer, Game.take_price]
 claim never uses Market.sell_to_collector except [Morning.welcome_collectors]
 
 fn show(lines: [Text]) { io.write_stdout(lines.map(line => "{line}\n").join("")) }

@@ -456,3 +456,129 @@ test "a deal can't be weighed while its curio is on the block" {
   game.pass_lots(3)
   expect game.reply_to("weigh buy 1 10") == "The vase is on the block. Wait until its lot closes."
 }
+
+const no_price = "There's no price on the table."
+
+test "deal takes a dealer's price once, and uses no offer" {
+  var game = Game(1)
+  expect game.reply_to("deal") == no_price
+  game.play_through("accept osip, sell 1 fen 72")
+  expect game.reply_to("deal") == """
+    You sold promise 1 to Fen for 71.
+      You got 71 and kept it all.
+      Fen expects 230 for the vase, and values the deal at 1 against 0 for no deal.
+    You have 2 offers left this hour.
+    """
+
+  expect game.reply_to("deal") == no_price
+  expect game.reply_to("book") == """
+      #1 vase: Osip must give Fen 65% of anything over 105 (0 to 87 at noon).
+    If nothing more is sold, you'll have 326 at noon.
+    You have 2 offers left this hour.
+    """
+}
+
+test "deal works with no offer left" {
+  var game = Game(1)
+  game.play_through("accept osip, sell 1 fen 90, sell 1 fen 80, sell 1 fen 72")
+  expect game.reply_to("sell 1 fen 71") == "The dealers have heard enough offers this hour."
+  expect game.reply_to("deal") == """
+    You sold promise 1 to Fen for 71.
+      You got 71 and kept it all.
+      Fen expects 230 for the vase, and values the deal at 1 against 0 for no deal.
+    You have 0 offers left this hour.
+    """
+}
+
+test "a price waits for a later lot, and no hint or counter for a curio replaces it" {
+  var game = Game(16)
+  game.play_through("pass, buy 1 0, weigh buy 1 70")
+  expect game.reply_to("bid 100 0").contains("Marta: \"Make it 105 + 0%")
+  game.play_through("pass")
+  expect game.reply_to("ask osip 49 95") == "Osip: \"Too steep. I could go to 48 + 30%.\""
+  game.play_through("keep")
+  expect game.reply_to("deal") == """
+    Osip sold promise 1 to you for 70.
+      Osip got 70 and kept it all.
+      Osip expects 200 for the vase, and values the deal at 70 against 69 for no deal.
+    You have 2 offers left this hour.
+    """
+
+  expect game.reply_to("book") == """
+      #1 vase: Fen must give you 70% of anything over 75 (45 at noon).
+      #2 clock: Osip must give Marta 30% of anything over 101 (0 to 41 at noon).
+    If nothing more is sold, you'll have 185 to 345 at noon.
+    You have 2 offers left this hour.
+    """
+}
+
+test "a newer price replaces the old one, and a refused line leaves it" {
+  var game = Game(16)
+  game.play_through("pass, buy 1 0, pass, buy 2 0")
+  expect game.reply_to("deal 2") == "I didn't follow that. Type help for the commands."
+  expect game.reply_to("sell 9 fen 5") == "There's no promise 9."
+  expect game.reply_to("DEAL") == """
+    Marta sold promise 2 to you for 15.
+      Marta got 15 and kept it all.
+      Marta expects 170 for the clock, and values the deal at 15 against 14 for no deal.
+    You have 1 offer left this hour.
+    """
+
+  expect game.reply_to("deal") == no_price
+}
+
+test "an offer that's declined or agreed to clears the price" {
+  var game = Game(16)
+  game.play_through("pass, pass, keep, bid 90 0")
+  expect game.reply_to("buy 2 0").starts_with("Marta: \"Make it 15.\"")
+  expect game.reply_to("buy 1 0").starts_with("Osip: \"No deal.\"")
+  expect game.reply_to("deal") == no_price
+
+  game = Game(1)
+  game.play_through("accept osip, sell 1 fen 72, pass")
+  expect game.reply_to("sell 1 marta 15").starts_with("You sold promise 1 to Marta for 15.")
+  expect game.reply_to("deal") == no_price
+}
+
+test "a price that's taken with deal goes down the chain" {
+  var game = Game(1)
+  game.play_through("accept osip, pass, pass, bid 120 50, pass, pass, pass, accept fen")
+  game.play_through("sell 8 osip 42")
+  expect game.reply_to("deal") == """
+    You sold promise 8 to Osip for 19.
+      You got 19, paid Osip 8 (50% of 16 profit) and kept 11.
+      Osip got 8 and kept it all.
+      Osip expects 170 for the globe, and values the deal at 9 against 8 for no deal.
+    You have 2 offers left this hour.
+    """
+}
+
+test "deal can end a promise, and the report shows it" {
+  var game = Game(1)
+  game.play_through("accept osip, bid 140 50, buy 2 0")
+  expect game.reply_to("deal") == """
+    Fen sold promise 2 to you for 1, which ends it.
+      Fen got 1 and kept it all.
+      Fen expects 80 for the clock, and values the deal at 1 against 0 for no deal.
+    You have 2 offers left this hour.
+    """
+
+  report = game.reply_to("noon")
+  expect report.contains("""
+    The clock
+      8:00 Fen sold it to you for 140 + 50%.
+        Fen got 140 and kept it all.
+      8:00 Fen sold promise 2 to you for 1, which ends it.
+        Fen got 1 and kept it all.
+      12:00 You sold it to Doctor Quill for 220.
+        You got 220 and kept it all.
+    """)
+
+  expect report.contains("""
+      Marta      150       650     973          169           203        439
+      Fen        150       463     766          125           169        409
+      You        150       141     325           41             0        375
+      Osip       150       404     524           89            52        307
+    """)
+  expect game.reply_to("deal") == "The trading is over."
+}

@@ -42,6 +42,7 @@ pub const help = """
     book           see the promises by number, and what they'd bring at noon
     buy 3 40       offer promise 3's holder 40 coins for it
     sell 3 fen 40  offer Fen your promise 3 for 40. You have three offers an hour
+    deal           take the price that a dealer last named, without using an offer
     weigh buy 3 40, weigh sell 3 fen 40
                    work out what that deal would do to your purse, without using an offer
   """
