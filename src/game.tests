@@ -1,3 +1,4 @@
+import random
 import ./cast { Curio }
 import ./chain { Percent }
 import ./morning { Outcome }
@@ -475,4 +476,62 @@ test "no dealer lowers its bid, whatever deals come between its bids" (
   }
 
   onlooker.expect_dealers_only_raise(game.take_output())
+}
+
+// Tries deal on a copy. It has to do just what typing the priced offer would if that were agreed
+// to, but for the offer that it would use, and otherwise change nothing. Returns whether it traded.
+fn Game.expect_deal_matches(self, priced: Text?) -> Bool {
+  var taken = Game { ..self, output: [] }, retyped = Game { ..self, output: [], offers: [] }
+  shown = taken.reply("deal")
+  due = if priced is some(offer) { retyped.reply(offer) } else { "There's no price on the table." }
+  if not due.contains(" sold promise ") {
+    expect taken == Game { ..self, output: [] }
+    if due.contains(" left this hour.") {
+      expect shown.starts_with("{due.cut(':').0} won't agree to ")
+    } else {
+      expect shown.cut('\n').0 == due.cut('\n').0
+    }
+
+    return false
+  }
+
+  expect shown.cut_text("\nYou have ").0 == due.cut_text("\nYou have ").0
+  expect taken == Game { ..retyped, offers: @offers }
+  expect taken.block?.tries == @block?.tries
+  true
+}
+
+// The lines are drawn from the seed, so that prices often wait and go stale.
+test "deal takes just the last price that was printed, whatever comes between" (seed: u64) {
+  var game = Game(seed), rng = random.new(seed), priced: Text? = none
+  while game.block is not none {
+    would_trade = game.expect_deal_matches(priced)
+    rival = Dealer.all[rng.between(1, 3)]
+    match rng.below(9) {
+      0 | 1 => {
+        offer = game.offer_for(u8(rng.below(256)), rival) else continue
+        start = game.output.size
+        game.hear("{offer} {rng.below(60)}")
+        remark = game.output[start]
+        if remark.cut_text("Make it ").1 is some(rest) {
+          priced = "{offer} {rest.cut('.').0}"
+        } else if remark.contains("No deal.") or remark.contains(" sold promise ") {
+          priced = none
+        }
+      }
+      2 => {
+        game.hear("deal")
+        game.hear("book")
+        if would_trade { priced = none }
+      }
+      3 => game.hear("bid {rng.below(150)} {rng.below(70)}")
+      4 => game.hear("ask {rival.name} 0 100")
+      5 => game.hear("accept {rival.name}")
+      else => game.hear("pass")
+    }
+  }
+
+  lines = game.take_output()
+  onlooker.expect_report_traces_every_coin(lines)
+  onlooker.expect_dealers_only_raise(lines)
 }
