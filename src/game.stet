@@ -8,6 +8,7 @@ import ./market { Deal, Hour, Market, Promise, Sale, stands_on }
 import ./morning { Lot, Morning }
 import ./report
 import ./screens
+import ./valuation { worth_of_deal, worth_of_no_deal }
 import ./wording { coins, terms }
 
 const tries_per_lot = 3
@@ -65,6 +66,38 @@ spec fn is_meant_by(deal: Deal, offer: Offer) -> Bool {
   deal.promise.number == offer.number and deal.buyer == offer.buyer and deal.price == offer.price
 }
 
+// The deal's curio isn't on the block, its buyer can spare the price, and the dealer values it
+// above no deal, by the chain as it is and by its own knowledge this hour.
+spec fn Game.can_take(self, deal: Deal) -> Bool {
+  block = @block else return false
+  dealer = if deal.promise.holder == :you { deal.buyer } else { deal.promise.holder }
+  chain = @morning.market.chain(deal.promise.curio)
+  expected = @morning.collector(deal.promise.curio).expected_by(dealer, block.lot.hour)
+  deal.promise.curio != block.lot.curio
+    and deal.price + (block.auction.bid_of(deal.buyer)?.cash else 0)
+      <= @morning.market.purse(deal.buyer)
+    and worth_of_deal(chain, dealer, expected, deal) > worth_of_no_deal(chain, dealer, expected)
+}
+
+// If the price on the table could be taken, the ledger has gained just that deal and the table is
+// clear. Otherwise nothing has moved. Either way, the offers, the tries and the bids are the same.
+spec fn Game.has_taken_price(self, earlier: Game) -> Bool {
+  sales = @morning.market.sales
+  @offers == earlier.offers
+    and @block?.lot == earlier.block?.lot
+    and @block?.tries == earlier.block?.tries
+    and @block?.auction.bids == earlier.block?.auction.bids
+    and if earlier.on_table is some(deal) and earlier.can_take(deal) {
+      sales.last() is some(sale)
+        and sales == earlier.morning.market.sales + [sale]
+        and sale.buyer == :of_promise(deal)
+        and sale.seller() == deal.promise.holder
+        and @on_table is none
+    } else {
+      @morning == earlier.morning and @on_table == earlier.on_table
+    }
+}
+
 pub fn Game.new(seed: u64) -> Game {
   var game = Game { morning: Morning(seed) }
   game.output += ["THE MUCH RESOLD VASE (seed {seed})", "", screens.introduction]
@@ -104,17 +137,25 @@ pub fn Game.hear(edit self, line: Str) {
       or (commands.parse(line) returns :move(:take_price) and old @on_table == deal)
   }
 
+  // Only an offer puts a price on the table, and only that or taking the price clears it.
+  claim if commands.parse(line) returns :move(:take_price) {
+    @has_taken_price(old self)
+  } else {
+    commands.parse(line) returns :move(:offer(_)) or @on_table == old @on_table
+  }
+
   // A line that's refused only draws a remark.
   claim if Game.obey failed {
     @morning == old @morning and @block == old @block and @on_table == old @on_table
   }
 
   @obey(line) catch refusal { @say(refusal.message) }
+  prove if @on_table is some(deal) { is_open_to_player(deal, @morning) }
   if not @has_quit { @prompt() }
 }
 
 pub fn Game.wait_for_noon(edit self) {
-  claim @remembers(old self) and @block is none
+  claim @remembers(old self) and @block is none and @on_table == old @on_table
   claim if old @block is some(block) { @bid_on_record(block.lot) == block.auction.bid_of(:you) }
   claim before Morning.close_by_player(_, _, accepted) { accepted is none }
 
@@ -219,6 +260,12 @@ fn Game.play(edit self, move: Move) {
     }
   }
 
+  claim if move is :take_price {
+    @has_taken_price(old self)
+  } else {
+    move is :offer(_) or @on_table == old @on_table
+  }
+
   block = @current_block()
   match move {
     :bid(bid) => @bid(block, bid)
@@ -232,6 +279,8 @@ fn Game.play(edit self, move: Move) {
 }
 
 fn Game.open_next_lot(edit self) {
+  claim @morning.outcomes == (old @morning).outcomes and @on_table == old @on_table
+
   lot = @morning.lot() else {
     @block = none
     sales = @morning.welcome_collectors()
@@ -347,7 +396,11 @@ fn Game.let_seller_choose(edit self, take block: Block) {
   block.auction.bid_out()
   @announce_bids(block.auction, announced)
   @block = none
-  @output += screens.hammer(@morning.close_by_appraisal(block.lot, block.auction))
+  outcome = @morning.close_by_appraisal(block.lot, block.auction)
+  prove outcome.appraisal is some(appraisal)
+    and appraisal.valuations.map(each => each.bid) == block.auction.bids
+  prove @bid_on_record(block.lot) == block.auction.bid_of(:you)
+  @output += screens.hammer(outcome)
   @open_next_lot()
 }
 
@@ -360,6 +413,12 @@ fn Block.check_selling(self) {
 fn Game.accept(edit self, block: Block, dealer: Dealer) {
   proved require block.is_due_in(@morning)
   claim succeeds == (block.auction.seller() == :you and block.auction.bid_of(dealer) is not none)
+  claim if succeeds {
+    @honours_bids_on(block) and @bid_on_record(block.lot) is none
+  } else {
+    self == old self
+  }
+
   claim before Market.sell(_, _, curio, sold_on) {
     curio == block.lot.curio and block.auction.bid_of(dealer) == sold_on
   }
@@ -372,7 +431,13 @@ fn Game.accept(edit self, block: Block, dealer: Dealer) {
 
 fn Game.ask(edit self, take block: Block, wanted: Bid) {
   proved require block.is_due_in(@morning)
-  claim if succeeds { @honours_bids_on(old block) }
+  claim if succeeds {
+    @honours_bids_on(old block)
+      and @bid_on_record((old block).lot) == (old block).auction.bid_of(:you)
+  } else {
+    self == old self
+  }
+
   claim before Market.sell(_, _, curio, sold_on) {
     curio == (old block).lot.curio and sold_on == wanted
   }
@@ -408,6 +473,8 @@ fn Game.ask(edit self, take block: Block, wanted: Bid) {
 fn Game.close_own(edit self, lot: Lot, accepted: Bid?) {
   proved require @morning.market.chain(lot.curio).owner() == :you
   proved require @morning.can_close(lot, accepted)
+  claim @remembers(old self) and @morning.outcomes.size == lot.number
+  claim @bid_on_record(lot) is none and @on_table == old @on_table
 
   @block = none
   @output += screens.hammer(@morning.close_by_player(lot, accepted))
@@ -423,7 +490,7 @@ fn Game.announce_offers(edit self, hour: Hour) {
 }
 
 fn Game.offer(edit self, take block: Block, offer: Offer) {
-  proved require block.is_due_in(@morning)
+  proved require @block == block
   claim if fails { self == old self }
 
   // An answered offer uses one of the hour's, but no try, and the bids stand.
@@ -437,6 +504,13 @@ fn Game.offer(edit self, take block: Block, offer: Offer) {
   }
 
   claim before Morning.propose(_, _, deal, _) { is_meant_by(deal, offer) }
+
+  // The table has the deal that was offered at the price that the dealer named, if it named one.
+  claim if succeeds {
+    last Morning.propose(_, _, offered, _) returned (reply, _)
+      and @on_table
+        == if reply is :counters(named) { some(Deal { ..offered, price: named }) } else { none }
+  }
 
   lot = block.lot
   deal = @deal_for(lot, offer)
@@ -452,7 +526,8 @@ fn Game.offer(edit self, take block: Block, offer: Offer) {
 }
 
 fn Game.take_price(edit self, take block: Block) {
-  proved require block.is_due_in(@morning)
+  proved require @block == block
+  claim @has_taken_price(old self)
   claim if fails { self == old self }
 
   lot = block.lot
@@ -472,7 +547,7 @@ fn Game.take_price(edit self, take block: Block) {
 // Makes the deal, and clears the table, if the buyer can spare the price and the dealer agrees. It
 // prints nothing.
 fn Game.put_to_dealer(edit self, take block: Block, deal: Deal) -> (Answer, Sale?) {
-  proved require block.is_due_in(@morning) and deal.promise.curio != block.lot.curio
+  proved require @block == block and deal.promise.curio != block.lot.curio
   proved require is_open_to_player(deal, @morning)
   claim if fails or result.0 is not :agrees(_) { self == old self }
 

@@ -228,6 +228,7 @@ pub fn Morning.propose(edit self, lot: Lot, deal: Deal, spare: Coins) -> (Answer
   claim if result.0 is :agrees(_) {
     result.1 is some(sale)
       and sale.buyer == :of_promise(deal)
+      and sale.seller() == deal.promise.holder
       and @market.sales == old @market.sales + [sale]
   } else {
     result.1 is none and @market == old @market
