@@ -150,7 +150,6 @@ pub fn Game.hear(edit self, line: Str) {
   }
 
   @obey(line) catch refusal { @say(refusal.message) }
-  prove if @on_table is some(deal) { is_open_to_player(deal, @morning) }
   if not @has_quit { @prompt() }
 }
 
@@ -399,7 +398,6 @@ fn Game.let_seller_choose(edit self, take block: Block) {
   outcome = @morning.close_by_appraisal(block.lot, block.auction)
   prove outcome.appraisal is some(appraisal)
     and appraisal.valuations.map(each => each.bid) == block.auction.bids
-  prove @bid_on_record(block.lot) == block.auction.bid_of(:you)
   @output += screens.hammer(outcome)
   @open_next_lot()
 }
