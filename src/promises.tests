@@ -582,3 +582,64 @@ test "deal can end a promise, and the report shows it" {
     """)
   expect game.reply_to("deal") == "The trading is over."
 }
+
+const no_buying_back = "You can't buy promise 5 back, since you promised a share of it."
+
+test "a promise can't be bought back by a player who promised a share of it" {
+  var game = Game(185)
+  game.play_through("bid 0 100, pass, pass, pass, ask fen 0 80, sell 5 marta 0")
+  expect game.reply_to("weigh buy 5 0") == no_buying_back
+  expect game.reply_to("buy 5 0") == no_buying_back
+  expect game.reply_to("deal") == no_price
+
+  // Ending the older promise makes no difference.
+  expect game.reply_to("buy 1 1") == """
+    Fen sold promise 1 to you for 1, which ends it.
+      Fen got 1 and kept it all.
+      Fen expects 130 for the vase, and values the deal at 24 against 23 for no deal.
+    You have 1 offer left this hour.
+    """
+
+  expect game.reply_to("buy 5 62") == no_buying_back
+  expect game.reply_to("book") == """
+      #3 owl: Marta must give Osip 55% of anything over 135 (0 to 41 at noon).
+      #4 globe: Osip must give Marta 30% of anything over 84 (0 at noon).
+      #5 vase: Fen must give Marta 80% of anything more (88 to 184 at noon).
+    If nothing more is sold, you'll have 249 to 369 at noon.
+    You have 1 offer left this hour.
+    """
+}
+
+test "buying back is refused after a promise that's yours, and before a curio on the block" {
+  command = each("buy 5 999", "weigh buy 5 999")
+  var game = Game(185)
+  game.play_through("bid 0 100, pass, pass, pass, ask fen 0 80")
+  expect game.reply_to(command) == "Promise 5 is yours already."
+
+  game.play_through("sell 5 marta 60, pass, pass, pass")
+  expect game.reply_to("buy 1 0") == "The vase is on the block. Wait until its lot closes."
+  expect game.reply_to(command) == no_buying_back
+}
+
+test "a promise can be bought back by a player who had bid 0%" {
+  var game = Game(849)
+  game.play_through("accept fen, bid 94, pass, pass, pass, accept marta, sell 6 fen 0")
+  expect game.reply_to("buy 6 0") == "Fen: \"Make it 82.\"\nYou have 1 offer left this hour."
+  expect game.reply_to("deal") == """
+    Fen sold promise 6 to you for 82.
+      Fen got 82 and kept it all.
+      Fen expects 180 for the clock, and values the deal at 82 against 81 for no deal.
+    You have 1 offer left this hour.
+    """
+
+  expect game.reply_to("book") == """
+      #1 vase: Fen must give you 50% of anything more (3 to 33 at noon).
+      #2 clock: You must give Osip 0% of anything over 81 (0 at noon).
+      #3 owl: Osip must give Marta 30% of anything over 118 (0 to 30 at noon).
+      #4 globe: Marta must give Fen 10% of anything over 127 (0 at noon).
+      #5 vase: Marta must give Fen 50% of anything over 126 (7 to 67 at noon).
+      #6 clock: Marta must give you 55% of anything over 13 (47 to 113 at noon).
+    If nothing more is sold, you'll have 100 to 196 at noon.
+    You have 1 offer left this hour.
+    """
+}
