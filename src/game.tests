@@ -535,3 +535,43 @@ test "deal takes just the last price that was printed, whatever comes between" (
   onlooker.expect_report_traces_every_coin(lines)
   onlooker.expect_dealers_only_raise(lines)
 }
+
+// The player buys and resells often, and sells each promise that it gets. Which of them it had
+// promised a share of is read from the printed lines.
+test "the player can buy back just the promises that it had promised no share of" (seed: u64) {
+  var game = Game(seed), rng = random.new(seed), promised = [0; 4], barred = List<Int>()
+  while copy game.block is some(block) {
+    for promise in game.morning.promises() {
+      number = promise.number
+      if promise.holder == :you {
+        _ = game.reply("sell {number} {Dealer.all[rng.between(1, 3)].name} {rng.below(3)}")
+      } else {
+        refusal = "You can't buy promise {number} back, since you promised a share of it.\n"
+        untouched = copy game
+        expect game.reply("weigh buy {number} 0").starts_with(refusal) == barred.has(number)
+        if barred.has(number) {
+          expect game.reply("buy {number} {rng.below(200)}").starts_with(refusal)
+          expect game == untouched
+        }
+      }
+    }
+
+    is_selling = block.auction.seller() == :you
+    shown = game.reply(
+      if is_selling {
+        "accept {Dealer.all[rng.between(1, 3)].name}"
+      } else {
+        game.leading_bid([0, 1, 50, 100][rng.below(4)]).map(bid => terms(bid)) else "pass"
+      }
+    )
+
+    curio = Int(block.lot.curio)
+    if shown.cut_text("Sold to you for ").1 is some(rest) {
+      promised[curio] = last_number(rest.cut('%').0)
+    } else if is_selling and shown.starts_with("Sold to ") {
+      if promised[curio] > 0 { barred.push(block.lot.number) }
+    } else if shown.contains("has no bid in") {
+      _ = game.reply("keep")
+    }
+  }
+}

@@ -1,8 +1,8 @@
 // The purses, the curios and the ledger. Coins only move here.
 import ./cast { Curio, Dealer }
 import ./chain {
-  Bid, Chain, Coins, Payment, due_to, goes_down, has_terms, honours, is_bound_by, is_handed_over,
-  is_paid_out, takings,
+  Bid, Chain, Coins, Payment, Stake, due_to, goes_down, has_terms, honours, is_bound_by,
+  is_handed_over, is_paid_out, takings,
 }
 
 pub const starting_purse = 150
@@ -70,6 +70,14 @@ spec fn last_buyer(sales: [Sale], curio: Curio, place: Int) -> Dealer? {
   last_buyer(sales[..sales.size - 1], curio, place)
 }
 
+// If coins that reach the player's stake go to the player, they're subject to its share. Only a
+// later holder escapes that (see follows_promise).
+spec fn binds_player(stake: Stake) -> Bool {
+  if stake.dealer == :you and stake.payee() == :you {
+    stake.later_holder is none or stake.share == 0
+  }
+}
+
 pub type Market { purses: [Coins; 4], chains: [Chain; 4], pub readonly sales: List<Sale> = [] }
   // The payments from each sale add up to its price.
   claim every sale in @sales { sale.payments.sum(payment => payment.kept) == sale.price() }
@@ -84,6 +92,11 @@ pub type Market { purses: [Coins; 4], chains: [Chain; 4], pub readonly sales: Li
     every place: Size {
       last_buyer(@sales, curio, place + 1) == @chains[Int(curio)].stakes.get(place)?.later_holder
     }
+  }
+  // No run of deals leaves the player with the coins from a spell of ownership, but without the
+  // share that was promised of them.
+  claim every curio: Curio {
+    every stake in @chains[Int(curio)].stakes { binds_player(stake) }
   }
   // The ledger explains every coin in every purse.
   claim every dealer: Dealer {
