@@ -29,6 +29,7 @@
 12. `deal` trades only the promise that was priced, with the dealer who named the price, at that price,
     and only once.
 13. `deal` never changes how many offers or tries I have left.
+14. Selling a promise and buying it back never frees me from a share that I promised.
 
 ## Other rules
 - Everyone starts with 150 coins and one curio, and knows the collector of a different curio.
@@ -72,6 +73,9 @@
   up a loss, and older promises take their cuts in turn.
 - A later holder keeps the cuts whole, and the whole price if it sells, so nothing more reaches the
   older promises. They still stand, and can be traded. A first holder who buys back is a later holder.
+- The player can't buy back a promise that they first held, if that spell of ownership began with a
+  promise above 0%, even one that has since ended. `weigh buy` is refused too. A spell that began at dawn
+  or with a bid of 0% is no bar, and a computer dealer may always buy back.
 - A promise that its payer buys ends for good, and is listed no more. `market` leaves out a curio that
   has no standing promise.
 - What a buyer pays for a promise is no part of any curio's cost, so it lowers no share that it owes.
@@ -86,7 +90,8 @@
   some would come back.
 - An offer is refused, and changes nothing, for the first of these that applies: it's malformed or
   noon has come; no such promise stands; the player is selling one that they don't hold, or buying one
-  that they do; its curio is on the block; no offer is left; the buyer can't spare the price.
+  that they do; they can't buy it back; its curio is on the block; no offer is left; the buyer can't
+  spare the price.
 - `deal` takes the price on the table, on this lot or a later one, and prints what an agreed offer does,
   with the dealer's values and the offers left as they are now. It needs no offer left.
 - The price on the table is the one named in answer to the latest answered offer for a promise. "No

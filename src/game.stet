@@ -30,10 +30,11 @@ pub type Game {
   // The promise on the table is still with the holder that it had when it was priced.
   claim if @on_table is some(deal) { is_open_to_player(deal, @morning) }
 
-// The promise stands, and the player is on just one side of the deal.
+// The promise stands, and the player is on just one side of the deal and dodges no share by it.
 spec fn is_open_to_player(deal: Deal, morning: Morning) -> Bool {
   stands_on(deal.promise, morning.market.chain(deal.promise.curio))
     and (deal.buyer == :you) != (deal.promise.holder == :you)
+    and not morning.market.would_free_player(deal)
 }
 
 spec fn Block.is_due_in(self, morning: Morning) -> Bool { morning.is_holding(@lot, @auction) }
@@ -236,8 +237,15 @@ fn Game.deal_for(self, lot: Lot, offer: Offer) -> Deal {
     fail Refusal { message: "Promise {number} isn't yours to sell." }
   }
 
+  deal = Deal { promise, buyer, price }
+  if @morning.market.would_free_player(deal) {
+    fail Refusal {
+      message: "You can't buy promise {number} back, since you promised a share of it.",
+    }
+  }
+
   check_off_the_block(promise, lot)
-  Deal { promise, buyer, price }
+  deal
 }
 
 fn check_off_the_block(promise: Promise, lot: Lot) {

@@ -182,10 +182,18 @@ pub spec fn stands_on(promise: Promise, chain: Chain) -> Bool {
     and chain.stakes[promise.place].dealer == promise.payer
 }
 
+// Returns whether the player is buying back a promise that it first held, in a spell that began
+// with a promise above 0%. As a later holder, it would keep the cuts whole.
+pub fn Market.would_free_player(self, deal: Deal) -> Bool {
+  first_holder = @chain(deal.promise.curio).stakes[deal.promise.place - 1]
+  deal.buyer == :you and first_holder.dealer == :you and first_holder.share > 0
+}
+
 // A buyer needs the whole price in hand, even if an older promise would bring some of it back.
 pub spec fn Market.can_make(self, deal: Deal) -> Bool {
   stands_on(deal.promise, @chain(deal.promise.curio))
     and deal.buyer != deal.promise.holder
+    and not @would_free_player(deal)
     and deal.price <= @purse(deal.buyer)
     and not @is_collected(deal.promise.curio)
 }

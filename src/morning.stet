@@ -212,6 +212,7 @@ pub fn Morning.propose(edit self, lot: Lot, deal: Deal, spare: Coins) -> (Answer
   proved require @lot() == lot and deal.price <= spare <= @market.purse(deal.buyer)
   proved require stands_on(deal.promise, @market.chain(deal.promise.curio))
   proved require (deal.buyer == :you) != (deal.promise.holder == :you)
+  proved require not @market.would_free_player(deal)
   claim @outcomes == old @outcomes and @collectors == old @collectors
 
   // The dealer on the other side answers by the real chain, and by its own knowledge this hour.

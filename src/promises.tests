@@ -616,7 +616,7 @@ test "buying back is refused after a promise that's yours, and before a curio on
   game.play_through("bid 0 100, pass, pass, pass, ask fen 0 80")
   expect game.reply_to(command) == "Promise 5 is yours already."
 
-  game.play_through("sell 5 marta 60, pass, pass, pass")
+  game.play_through("sell 5 marta 10, pass, pass, pass")
   expect game.reply_to("buy 1 0") == "The vase is on the block. Wait until its lot closes."
   expect game.reply_to(command) == no_buying_back
 }
