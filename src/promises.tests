@@ -643,3 +643,23 @@ test "a promise can be bought back by a player who had bid 0%" {
     You have 1 offer left this hour.
     """
 }
+
+test "answering a price with the number buys nothing, and leaves the price to be taken" {
+  var game = Game(849)
+  game.play_through("accept fen")
+  expect game.reply_to("sell 1 osip 150").starts_with("Osip: \"Make it 94.\"")
+  expect game.reply_to("94") == "To bid, type bid CASH SHARE. To take a dealer's price, type deal."
+  expect game.reply_to("deal") == """
+    You sold promise 1 to Osip for 94.
+      You got 94 and kept it all.
+      Osip expects 240 for the vase, and values the deal at 1 against 0 for no deal.
+    You have 2 offers left this hour.
+    """
+
+  expect game.reply_to(each("94 0", "bid 94")).starts_with("""
+    You bid 94 + 0%.
+    Fen raises to 74 + 70%.
+    Marta raises to 74 + 10%.
+    Sold to you for 94 + 0%!
+    """)
+}
