@@ -33,6 +33,11 @@ pub fn parse(line: Str) -> Command {
   // The player can't bid in someone else's name.
   claim if succeeds and result is :move(:bid(bid)) { bid.bidder == :you }
 
+  // No single word names terms or makes an offer, so a number that answers a dealer buys nothing.
+  claim if succeeds and result is :move(:bid(_) | :ask(_) | :offer(_)) {
+    line.lower_ascii().replace("+", " ").words().list().size >= 2
+  }
+
   spaced = line.lower_ascii().replace("+", " ")
   words = spaced.words().list()
   match words {

@@ -46,3 +46,14 @@ test "a malformed offer is refused" {
 test "any line is either understood or refused" (line: Text) {
   _ = parse(line) catch _ { :blank }
 }
+
+test "one word that begins with a digit is refused, however it goes on and is spaced" (
+  number: u64,
+  rest: Text,
+) {
+  ending = each("", "%", "{rest.replace("+", " ").words().list().join("")}")
+  space = each("", " ", "+", "\t+ ")
+  expect parse("{space}{number}{ending}{space}") fails Refusal {
+    message: "To bid, type bid CASH SHARE. To take a dealer's price, type deal.",
+  }
+}
