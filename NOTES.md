@@ -39,6 +39,8 @@
 - Rumours are public and true, and narrow by 40 coins an hour. Who knows whom is secret until noon.
 - A dealer who doesn't know the collector guesses afresh each hour, anywhere within the rumour.
 - A bid may have no cash, and its share is 0% to 100%. The bidder needs all of the cash in hand.
+- A line of just one word that begins with a digit is always refused, even after noon. A `+` reads as a
+  space, and `94 0` and `bid 94` are bids.
 - Profit is counted for each spell of ownership, so buying a curio back cancels no promise.
 - A share that reaches a dealer who sold at a loss first makes up that loss, and the older promise
   takes its cut only of the rest.

@@ -43,6 +43,7 @@ pub fn parse(line: Str) -> Command {
   match words {
     [] => :blank
     ["bid", ..] => :move(:bid(parse_terms(:you, words[1..])))
+    [word] if word.bytes[0].is_digit() => fail Refusal { message: bid_or_deal }
     [first, ..] if first.bytes[0].is_digit() => :move(:bid(parse_terms(:you, words)))
     ["ask", name, ..] => :move(:ask(parse_terms(parse_rival(name), words[2..])))
     ["accept", name] => :move(:accept(parse_rival(name)))
@@ -63,6 +64,7 @@ pub fn parse(line: Str) -> Command {
   }
 }
 
+const bid_or_deal = "To bid, type bid CASH SHARE. To take a dealer's price, type deal."
 const which_rival = "Name a dealer: Marta, Osip or Fen."
 
 fn parse_rival(name: Str) -> Dealer {
