@@ -663,3 +663,51 @@ test "answering a price with the number buys nothing, and leaves the price to be
     Sold to you for 94 + 0%!
     """)
 }
+
+test "a resale of the curio clears the price, and says nothing of it" {
+  var game = Game(16), unpriced = Game(16)
+  game.play_through("pass, buy 1 0, pass, pass, pass")
+  unpriced.pass_lots(4)
+  expect game.reply_to("pass") == unpriced.reply_to("pass")
+  expect game.reply_to("deal") == no_price
+  expect game.reply_to("book") == """
+      #1 vase: Fen must give Osip 70% of anything more (0 at noon).
+      #2 clock: Osip must give Marta 30% of anything over 101 (2 to 38 at noon).
+      #5 vase: Marta must give Fen 10% of anything over 186 (0 at noon).
+    If nothing more is sold, you'll have 250 to 370 at noon.
+    You have 3 offers left this hour.
+    """
+}
+
+test "the player's own purchase or sale of the curio clears the price" {
+  owning = "accept fen, pass, bid 122 100, buy 3 0, pass, pass, pass"
+  (seed, before, line) = each(
+    (113, "pass, buy 1 0, pass, pass, pass", "bid 150 100"),
+    (758, owning, "accept marta"),
+    (758, owning, "ask marta 87 10"),
+  )
+  var game = Game(u64(seed))
+  game.play_through(before)
+  expect game.reply_to("deal").ends_with("is on the block. Wait until its lot closes.")
+  expect game.reply_to(line).contains("Sold to ")
+  expect game.reply_to("deal") == no_price
+}
+
+test "a price outlasts other curios' sales, a new hour and a lot with no sale" {
+  var game = Game(113)
+  game.play_through("pass, buy 1 0, pass, pass, pass")
+  expect game.reply_to("deal") == "The vase is on the block. Wait until its lot closes."
+  expect game.reply_to("pass").contains("No sale. Fen kept the vase.")
+  expect game.reply_to("deal") == """
+    Marta sold promise 1 to you for 81.
+      Marta got 81 and kept it all.
+      Marta expects 150 for the vase, and values the deal at 81 against 36 for no deal.
+    You have 3 offers left this hour.
+    """
+}
+
+test "a new hour's guess can put a dealer off its price" {
+  var game = Game(758)
+  game.play_through("accept fen, pass, bid 122 100, buy 3 0, pass")
+  expect game.reply_to("deal") == "Osip won't agree to 1 now."
+}
