@@ -1,7 +1,7 @@
 // The conversation with the player: a line comes in, and lines go out. It uses no ports.
 import ./auction { Auction }
 import ./bargaining { Answer, counterparty }
-import ./cast { Dealer }
+import ./cast { Curio, Dealer }
 import ./chain { Bid }
 import ./commands { Move, Offer, Refusal }
 import ./market { Deal, Hour, Market, Promise, Sale, stands_on }
@@ -29,6 +29,15 @@ pub type Game {
   claim every hour: Hour { @offers.count(each => each == hour) <= 3 }
   // The promise on the table is still with the holder that it had when it was priced.
   claim if @on_table is some(deal) { is_open_to_player(deal, @morning) }
+  // No price is left on the table by anything that sells its curio, so none is older than that
+  // sale.
+  claim every method {
+    if @on_table is some(deal) { not @has_resold(deal.promise.curio, old self) }
+  }
+
+spec fn Game.has_resold(self, curio: Curio, earlier: Game) -> Bool {
+  @morning.market.chain(curio).resales() != earlier.morning.market.chain(curio).resales()
+}
 
 // The promise stands, and the player is on just one side of the deal and dodges no share by it.
 spec fn is_open_to_player(deal: Deal, morning: Morning) -> Bool {

@@ -1,5 +1,4 @@
 import random
-import ./cast { Curio }
 import ./chain { Percent }
 import ./morning { Outcome }
 import ./onlooker
@@ -502,15 +501,17 @@ fn Game.expect_deal_matches(self, priced: Text?) -> Bool {
 }
 
 // The lines are drawn from the seed, so that prices often wait and go stale.
-test "deal takes just the last price that was printed, whatever comes between" (seed: u64) {
+test "deal takes just the last price that was printed, unless its curio has been sold since" (
+  seed: u64,
+) {
   var game = Game(seed), rng = random.new(seed), priced: Text? = none
-  while game.block is not none {
+  while game.block?.lot is some(lot) {
     would_trade = game.expect_deal_matches(priced)
+    start = game.output.size
     rival = Dealer.all[rng.between(1, 3)]
     match rng.below(9) {
       0 | 1 => {
         offer = game.offer_for(u8(rng.below(256)), rival) else continue
-        start = game.output.size
         game.hear("{offer} {rng.below(60)}")
         remark = game.output[start]
         if remark.cut_text("Make it ").1 is some(rest) {
@@ -528,6 +529,14 @@ test "deal takes just the last price that was printed, whatever comes between" (
       4 => game.hear("ask {rival.name} 0 100")
       5 => game.hear("accept {rival.name}")
       else => game.hear("pass")
+    }
+
+    // A promise has its lot's number, and each curio comes up on every fourth lot.
+    is_sold = game.output[start..].any(line => line.starts_with("Sold to "))
+    if is_sold
+        and priced is some(offer)
+        and last_number(offer.cut_last(' ').0) % 4 == lot.number % 4 {
+      priced = none
     }
   }
 
