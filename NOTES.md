@@ -30,6 +30,7 @@
     and only once.
 13. `deal` never changes how many offers or tries I have left.
 14. Selling a promise and buying it back never frees me from a share that I promised.
+15. `deal` never takes a price that was named before the latest sale of that curio.
 
 ## Other rules
 - Everyone starts with 150 coins and one curio, and knows the collector of a different curio.
@@ -97,7 +98,8 @@
 - `deal` takes the price on the table, on this lot or a later one, and prints what an agreed offer does,
   with the dealer's values and the offers left as they are now. It needs no offer left.
 - The price on the table is the one named in answer to the latest answered offer for a promise. "No
-  deal.", an agreed offer or taking the price clears it, and nothing else does.
+  deal.", an agreed offer, taking the price or a sale of the promise's curio clears it, and nothing else
+  does. A sale clears it whoever sells or buys, and prints nothing more.
 - `deal` is refused, and changes nothing, for the first of these that applies: something follows the
   word; noon has come; there's no price on the table; the promise's curio is on the block; the buyer
   can't spare the price now; the dealer no longer values the deal above no deal. It never draws a new

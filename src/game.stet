@@ -5,7 +5,7 @@ import ./cast { Curio, Dealer }
 import ./chain { Bid }
 import ./commands { Move, Offer, Refusal }
 import ./market { Deal, Hour, Market, Promise, Sale, stands_on }
-import ./morning { Lot, Morning }
+import ./morning { Lot, Morning, Outcome }
 import ./report
 import ./screens
 import ./valuation { worth_of_deal, worth_of_no_deal }
@@ -35,8 +35,19 @@ pub type Game {
     if @on_table is some(deal) { not @has_resold(deal.promise.curio, old self) }
   }
 
+spec fn Game.resales(self, curio: Curio) -> Int { @morning.market.chain(curio).resales() }
+
 spec fn Game.has_resold(self, curio: Curio, earlier: Game) -> Bool {
-  @morning.market.chain(curio).resales() != earlier.morning.market.chain(curio).resales()
+  @resales(curio) != earlier.resales(curio)
+}
+
+// The price on the table is gone if its curio has been resold, and otherwise is as it was.
+spec fn Game.keeps_price_until_resale(self, earlier: Game) -> Bool {
+  if earlier.on_table is some(deal) and not @has_resold(deal.promise.curio, earlier) {
+    @on_table == deal
+  } else {
+    @on_table is none
+  }
 }
 
 // The promise stands, and the player is on just one side of the deal and dodges no share by it.
@@ -147,11 +158,11 @@ pub fn Game.hear(edit self, line: Str) {
       or (commands.parse(line) returns :move(:take_price) and old @on_table == deal)
   }
 
-  // Only an offer puts a price on the table, and only that or taking the price clears it.
+  // Only an offer puts a price on the table, and only that, taking the price or a resale clears it.
   claim if commands.parse(line) returns :move(:take_price) {
     @has_taken_price(old self)
   } else {
-    commands.parse(line) returns :move(:offer(_)) or @on_table == old @on_table
+    commands.parse(line) returns :move(:offer(_)) or @keeps_price_until_resale(old self)
   }
 
   // A line that's refused only draws a remark.
@@ -164,11 +175,16 @@ pub fn Game.hear(edit self, line: Str) {
 }
 
 pub fn Game.wait_for_noon(edit self) {
-  claim @remembers(old self) and @block is none and @on_table == old @on_table
+  claim @remembers(old self) and @block is none and @keeps_price_until_resale(old self)
   claim if old @block is some(block) { @bid_on_record(block.lot) == block.auction.bid_of(:you) }
   claim before Morning.close_by_player(_, _, accepted) { accepted is none }
 
-  while @block is some(block) { @pass(copy block) }
+  while @block is some(block) {
+    invariant @keeps_price_until_resale(old self)
+    invariant every curio: Curio { @resales(curio) >= (old self).resales(curio) }
+
+    @pass(copy block)
+  }
 }
 
 fn Game.say(edit self, line: Str) { @output.push(line) }
@@ -279,7 +295,7 @@ fn Game.play(edit self, move: Move) {
   claim if move is :take_price {
     @has_taken_price(old self)
   } else {
-    move is :offer(_) or @on_table == old @on_table
+    move is :offer(_) or @keeps_price_until_resale(old self)
   }
 
   block = @current_block()
@@ -342,6 +358,7 @@ fn Game.check_purse(self, lot: Lot, bid: Bid) {
 fn Game.bid(edit self, take block: Block, bid: Bid) {
   proved require block.is_due_in(@morning) and bid.bidder == :you
   claim succeeds == (old @morning).market.can_bid((old block).lot.curio, bid)
+  claim @keeps_price_until_resale(old self)
   claim if succeeds {
     @remembers(old self) and @bid_on_record((old block).lot) == bid and @honours_bids_on(old block)
   } else {
@@ -389,6 +406,8 @@ fn Game.pass(edit self, take block: Block) {
   proved require block.is_due_in(@morning)
   claim @remembers(old self) and @morning.outcomes.size == (old block).lot.number
   claim @bid_on_record((old block).lot) == (old block).auction.bid_of(:you)
+  claim @keeps_price_until_resale(old self)
+  claim every curio: Curio { @resales(curio) >= (old self).resales(curio) }
   claim if (old block).auction.seller() == :you { Market.sell never called }
 
   if block.auction.seller() == :you {
@@ -402,6 +421,8 @@ fn Game.let_seller_choose(edit self, take block: Block) {
   proved require block.is_due_in(@morning) and block.auction.seller() != :you
   claim @remembers(old self) and @morning.outcomes.size == (old block).lot.number
   claim @bid_on_record((old block).lot) == (old block).auction.bid_of(:you)
+  claim @keeps_price_until_resale(old self)
+  claim every curio: Curio { @resales(curio) >= (old self).resales(curio) }
 
   // The seller weighs the bids as they stand after the rivals' last raises.
   claim before Morning.close_by_appraisal(_, _, weighed) {
@@ -415,6 +436,12 @@ fn Game.let_seller_choose(edit self, take block: Block) {
   outcome = @morning.close_by_appraisal(block.lot, block.auction)
   prove outcome.appraisal is some(appraisal)
     and appraisal.valuations.map(each => each.bid) == block.auction.bids
+  @move_on(outcome)
+}
+
+// Follows the close of any lot. A price doesn't outlast a sale of its promise's curio.
+fn Game.move_on(edit self, outcome: Outcome) {
+  if outcome.sale is some(sale) and @on_table?.promise.curio == sale.curio { @on_table = none }
   @output += screens.hammer(outcome)
   @open_next_lot()
 }
@@ -489,11 +516,12 @@ fn Game.close_own(edit self, lot: Lot, accepted: Bid?) {
   proved require @morning.market.chain(lot.curio).owner() == :you
   proved require @morning.can_close(lot, accepted)
   claim @remembers(old self) and @morning.outcomes.size == lot.number
-  claim @bid_on_record(lot) is none and @on_table == old @on_table
+  claim @bid_on_record(lot) is none and @keeps_price_until_resale(old self)
+  claim every curio: Curio { @resales(curio) >= (old self).resales(curio) }
 
   @block = none
-  @output += screens.hammer(@morning.close_by_player(lot, accepted))
-  @open_next_lot()
+  outcome = @morning.close_by_player(lot, accepted)
+  @move_on(outcome)
 }
 
 fn Game.offers_left(self, hour: Hour) -> Int {
@@ -549,7 +577,7 @@ fn Game.take_price(edit self, take block: Block) {
   deal = copy @on_table else fail Refusal { message: "There's no price on the table." }
   check_off_the_block(deal.promise, lot)
 
-  // The dealer is asked again, since a resale or a new hour may have changed the promise's worth.
+  // The dealer is asked again, since a new hour's guess may have changed the promise's worth.
   (answer, sale) = @put_to_dealer(block, deal)
   if answer is not :agrees(_) {
     fail Refusal { message: "{counterparty(deal).subject} won't agree to {deal.price} now." }

@@ -251,9 +251,10 @@ test "deal is refused for the first reason that applies, and changes nothing" {
     ("ask fen 0 100", 0, "There's no price on the table."),
     (selling, 3, "The vase is on the block. Wait until its lot closes."),
     (buying, 3, "The clock is on the block. Wait until its lot closes."),
-    (selling, 4, "Fen can only spare 49 coins."),
-    (selling, 8, "Fen won't agree to 71 now."),  // The vase has been resold twice.
-    (buying, 2, "Fen won't agree to 1 now."),    // Only the hour has changed.
+    ("accept fen, sell 1 osip 80", 1, "Osip can only spare 66 coins."),
+    (selling, 4, "There's no price on the table."),  // The vase has been resold.
+    (selling, 8, "There's no price on the table."),
+    (buying, 2, "Fen won't agree to 1 now."),  // Only the hour has changed.
   )
   var game = game_after(before)
   for _ in 0..lots { _ = game.reply("pass") }
@@ -271,17 +272,6 @@ test "deal can't spend the cash in the player's bid, and works once that's lower
   shown = game.reply("deal")
   expect shown.starts_with("Osip sold promise 1 to you for 70.")
   expect shown.ends_with("> You have 80 coins and 1 try. bid CASH SHARE, or pass?")
-}
-
-test "a price can be taken in a later hour, with that hour's values and offers" {
-  var game = Game(16)
-  for line in ["pass", "buy 1 0", "pass", "pass", "pass", "pass"] { _ = game.reply(line) }
-  expect game.reply("deal").starts_with("""
-    Osip sold promise 1 to you for 70.
-      Osip got 70 and kept it all.
-      Osip expects 180 for the vase, and values the deal at 70 against 0 for no deal.
-    You have 3 offers left this hour.
-    """)
 }
 
 test "offers last the hour, and unused ones lapse" {
