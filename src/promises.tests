@@ -711,3 +711,27 @@ test "a new hour's guess can put a dealer off its price" {
   game.play_through("accept fen, pass, bid 122 100, buy 3 0, pass")
   expect game.reply_to("deal") == "Osip won't agree to 1 now."
 }
+
+test "terms below a dealer's own bid are refused, and the same terms are agreed to" {
+  var game = Game(1)
+  expect game.reply_to("ask marta 135") == "Marta has already bid 135 + 10%."
+  expect game.reply_to("ask marta 134 10") == "Marta has already bid 135 + 10%."
+  expect game.reply_to("ask fen 75 69") == "Fen has already bid 75 + 70%."
+  expect game.reply_to("ask marta 135 10").starts_with("""
+    Marta: "You drive a hard bargain. Done."
+    Sold to Marta for 135 + 10%!
+      You got 135 and kept it all.
+    """)
+}
+
+test "terms are compared with a dealer's counter, and may have less cash for a bigger share" {
+  var game = Game(146)
+  game.play_through("pass, pass, pass, buy 2 100")
+  expect game.reply_to("ask marta 101 50") == "Marta: \"Too steep. I could go to 57 + 10%.\""
+  expect game.reply_to("ask marta 57") == "Marta has already bid 57 + 10%."
+  expect game.reply_to("ask marta 11 50").starts_with("""
+    Marta: "You drive a hard bargain. Done."
+    Sold to Marta for 11 + 50%!
+      You got 11 and kept it all.
+    """)
+}
