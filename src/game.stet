@@ -83,6 +83,12 @@ spec fn offers_to_sell(move: Move, bid: Bid, block: Block?) -> Bool {
   move == :ask(bid) or (move == :accept(bid.bidder) and block?.auction.bid_of(bid.bidder) == bid)
 }
 
+// The buyer has no bid, or the sale matches it, or the player gets more cash or a bigger share.
+spec fn is_no_worse(sold_on: Bid, standing: Bid?) -> Bool {
+  bid = standing else return true
+  sold_on == bid or sold_on.cash > bid.cash or sold_on.share > bid.share
+}
+
 spec fn is_meant_by(deal: Deal, offer: Offer) -> Bool {
   deal.promise.number == offer.number and deal.buyer == offer.buyer and deal.price == offer.price
 }
@@ -149,6 +155,11 @@ pub fn Game.hear(edit self, line: Str) {
     if accepted is some(bid) {
       commands.parse(line) returns :move(move) and offers_to_sell(move, bid, old @block)
     }
+  }
+
+  // The player never sells for less than the buyer has already bid.
+  claim before Morning.close_by_player(_, _, accepted) {
+    if accepted is some(bid) { is_no_worse(bid, (old @block)?.auction.bid_of(bid.bidder)) }
   }
 
   // A promise is put to a dealer only on a line that offers it, to that buyer and at that price, or

@@ -431,6 +431,38 @@ test "whatever the player does, the report balances and the sellers' reasons hol
   }
 }
 
+test "ask refuses just the terms that fall short of that dealer's bid, and changes nothing then" (
+  seed: u64,
+) {
+  var game = Game(seed), rng = random.new(seed)
+  while copy game.block is some(block) {
+    if block.auction.seller() != :you or block.tries == 0 {
+      _ = game.reply(game.leading_bid(30).map(bid => terms(bid)) else "pass")
+      continue
+    }
+
+    rival = Dealer.all[rng.between(1, 3)]
+    standing = block.auction.bid_of(rival)
+    bid = standing else Bid { bidder: rival, cash: 1, share: 1 }
+    for more_cash in [-bid.cash, -1, 0, 1] {
+      for more_share in [-bid.share, -1, 0, 1] {
+        var trial = Game { ..game, output: [] }
+        if bid.cash + more_cash < 0 { continue }
+        shown = trial.reply("ask {rival.name} {bid.cash + more_cash} {bid.share + more_share}")
+        if standing is not none and max(more_cash, more_share) <= 0 and more_cash + more_share < 0 {
+          expect shown.starts_with("{rival.subject} has already bid {terms(bid)}.\n> ")
+          expect trial == Game { ..game, output: [] }
+        } else {
+          expect not shown.contains("already")
+        }
+      }
+    }
+
+    // Steep terms draw a counter, or drive the dealer off.
+    _ = game.reply(if rng.below(4) == 0 { "keep" } else { "ask {rival.name} {bid.cash} 100" })
+  }
+}
+
 test "the book and the report stay true when the player haggles over promises on every lot" (
   seed: u64,
   offers: [(u8, Dealer, u8); 32],
