@@ -31,6 +31,7 @@
 13. `deal` never changes how many offers or tries I have left.
 14. Selling a promise and buying it back never frees me from a share that I promised.
 15. `deal` never takes a price that was named before the latest sale of that curio.
+16. I never sell for less than the buyer's standing bid in cash or share, unless I get more of the other.
 
 ## Other rules
 - Everyone starts with 150 coins and one curio, and knows the collector of a different curio.
@@ -65,6 +66,8 @@
   noon, so it leaves out what the player's older promises would have brought anyway.
 - A dealer who's asked for terms agrees if it expects to gain 6 coins, and leaves the lot, with its
   bid, if it expects to lose more than 20.
+- `ask` is refused for terms with less cash or a smaller share than that dealer's standing bid, and no
+  more of either. A counter is a standing bid. The other refusals of `ask` come first.
 - The end of input plays the morning out and prints the report. `quit` leaves without it.
 - Dealers who tie for the fullest purse share the win.
 

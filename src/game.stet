@@ -484,6 +484,12 @@ fn Game.accept(edit self, block: Block, dealer: Dealer) {
 
 fn Game.ask(edit self, take block: Block, wanted: Bid) {
   proved require block.is_due_in(@morning)
+  claim succeeds
+    == ((old block).auction.seller() == :you
+      and (old block).tries > 0
+      and (old block).auction.has_rival(wanted.bidder)
+      and wanted.cash <= (old @morning).market.purse(wanted.bidder)
+      and is_no_worse(wanted, (old block).auction.bid_of(wanted.bidder)))
   claim if succeeds {
     @honours_bids_on(old block)
       and @bid_on_record((old block).lot) == (old block).auction.bid_of(:you)
@@ -508,6 +514,12 @@ fn Game.ask(edit self, take block: Block, wanted: Bid) {
 
   if not block.auction.has_rival(wanted.bidder) { fail Refusal { message: "{name} has left." } }
   @check_purse(block.lot, wanted)
+  if block.auction.bid_of(wanted.bidder) is some(bid)
+      and wanted != bid
+      and wanted.cash <= bid.cash
+      and wanted.share <= bid.share {
+    fail Refusal { message: "{name} has already bid {terms(bid)}." }
+  }
 
   match block.auction.ask(wanted) {
     :agrees => {

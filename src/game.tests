@@ -21,7 +21,17 @@ test "a seller can accept a bid, or name terms" {
   expect game.reply("accept fen").starts_with("Sold to Fen")
 
   game = new_game()
-  expect game.reply("ask osip 30 5").contains("Sold to Osip for 30 + 5%!")
+  expect game.reply("ask osip 30 70").contains("Sold to Osip for 30 + 70%!")
+}
+
+test "ask is refused for any other reason before terms that are below the dealer's bid" {
+  (before, message) = each(
+    ("keep", "The clock isn't yours to sell."),
+    ("ask fen 0 100, ask fen 0 100, ask fen 0 100", "The dealers have had enough haggling."),
+    ("noon", "The trading is over."),
+  )
+  var game = game_after(before)
+  expect game.reply("ask marta 0").starts_with(message)
 }
 
 test "a dealer who has walked off can't be sold to" {
@@ -179,9 +189,9 @@ test "weighing terms and looking around are free" {
   expect game.reply("help").starts_with("When a dealer is selling:")
   expect game == untouched
 
-  _ = game.reply("ask osip 30 5")
+  _ = game.reply("ask osip 30 70")
   expect game.reply("weigh 100 50").contains("would gain you -20 to 70.")
-  expect game.reply("market").contains("vase:\n  Osip must give you 5% of anything over 30.")
+  expect game.reply("market").contains("vase:\n  Osip must give you 70% of anything over 30.")
 }
 
 test "the book numbers promises by their lots, and lists one for 0%" {
@@ -436,7 +446,7 @@ test "ask refuses just the terms that fall short of that dealer's bid, and chang
 ) {
   var game = Game(seed), rng = random.new(seed)
   while copy game.block is some(block) {
-    if block.auction.seller() != :you or block.tries == 0 {
+    if block.auction.seller() != :you {
       _ = game.reply(game.leading_bid(30).map(bid => terms(bid)) else "pass")
       continue
     }
@@ -459,7 +469,8 @@ test "ask refuses just the terms that fall short of that dealer's bid, and chang
     }
 
     // Steep terms draw a counter, or drive the dealer off.
-    _ = game.reply(if rng.below(4) == 0 { "keep" } else { "ask {rival.name} {bid.cash} 100" })
+    is_done = block.tries == 1 or rng.below(4) == 0
+    _ = game.reply(if is_done { "keep" } else { "ask {rival.name} {bid.cash} 100" })
   }
 }
 
