@@ -1,12 +1,7 @@
 # Notes
 
 ## Open questions
-- Should a dealer be bound by a price that it would no longer agree to? The ticket lets `deal` wait for
-  a later lot, but a resale or a new hour's guess can change what the promise is worth, and rule 9
-  forbids a deal that the dealer doesn't value above no deal. For now rule 9 wins: `deal` is refused
-  with "Fen won't agree to 71 now.", and the price stays on the table.
-- Should `deal` work while the promise's curio is on the block? The ticket doesn't say. For now it has
-  to wait for that lot to close, as an offer does, since the lot's bids were made on the chain as it is.
+None.
 
 ## What must always hold
 1. The payments from a sale add up exactly to its price.
@@ -56,6 +51,7 @@
   70% and Fen 50%), or to the cash in its standing bid if that's more. Each lot starts afresh.
 - A dealer with nothing new to offer keeps its bid and its place, and no raise is printed. In place of
   a counter it says "No. You've had my last word."
+- A counter replaces its dealer's bid, even if the old bid would have brought the player more.
 - A dealer whom a deal has made richer may raise to more cash with a smaller share.
 - The player has three tries on a lot. A new bid replaces the old one, even if it's lower, and rivals
   may answer each. A bid that's behind as it's made draws a hint if a try is left. A line that's
@@ -63,7 +59,8 @@
 - Cuts are rounded down, so a seller now and then values a little less cash a coin higher, and a
   hint may name less than the player bid.
 - What `weigh` says that buying would gain is measured against the curio staying where it is until
-  noon, so it leaves out what the player's older promises would have brought anyway.
+  noon, so it leaves out what the player's older promises would have brought anyway. It doesn't count
+  on a rival buying, so passing may bring more.
 - A dealer who's asked for terms agrees if it expects to gain 6 coins, and leaves the lot, with its
   bid, if it expects to lose more than 20.
 - `ask` is refused for terms with less cash or a smaller share than that dealer's standing bid, and no
@@ -107,6 +104,10 @@
   word; noon has come; there's no price on the table; the promise's curio is on the block; the buyer
   can't spare the price now; the dealer no longer values the deal above no deal. It never draws a new
   price, which takes an offer.
+- A dealer isn't bound by a price that a new hour's guess has put it off. `deal` is refused with "Fen
+  won't agree to 71 now.", and the price stays on the table.
+- Like an offer, `deal` has to wait while the promise's curio is on the block, since the lot's bids were
+  made on the chain as it is.
 - `weigh buy` and `weigh sell` are free, and need no spare cash or offer left. A deal can't be weighed
   while its curio is on the block.
 - `book` lists every standing promise by number, 0% ones too, with its cut at noon if nothing more is

@@ -1,4 +1,5 @@
 # Reviews
+The owner has since decided each of the cases below, and NOTES.md has the rules as they are now.
 
 ## 2027-01-08, after `deal` was added: no bug found
 What I tried, on the built program:
