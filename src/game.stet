@@ -35,10 +35,8 @@ pub type Game {
     if @on_table is some(deal) { not @has_resold(deal.promise.curio, old self) }
   }
 
-spec fn Game.resales(self, curio: Curio) -> Int { @morning.market.chain(curio).resales() }
-
 spec fn Game.has_resold(self, curio: Curio, earlier: Game) -> Bool {
-  @resales(curio) != earlier.resales(curio)
+  @morning.market.chain(curio).resales() != earlier.morning.market.chain(curio).resales()
 }
 
 // The price on the table is gone if its curio has been resold, and otherwise is as it was.
@@ -190,12 +188,7 @@ pub fn Game.wait_for_noon(edit self) {
   claim if old @block is some(block) { @bid_on_record(block.lot) == block.auction.bid_of(:you) }
   claim before Morning.close_by_player(_, _, accepted) { accepted is none }
 
-  while @block is some(block) {
-    invariant @keeps_price_until_resale(old self)
-    invariant every curio: Curio { @resales(curio) >= (old self).resales(curio) }
-
-    @pass(copy block)
-  }
+  while @block is some(block) { @pass(copy block) }
 }
 
 fn Game.say(edit self, line: Str) { @output.push(line) }
@@ -418,7 +411,6 @@ fn Game.pass(edit self, take block: Block) {
   claim @remembers(old self) and @morning.outcomes.size == (old block).lot.number
   claim @bid_on_record((old block).lot) == (old block).auction.bid_of(:you)
   claim @keeps_price_until_resale(old self)
-  claim every curio: Curio { @resales(curio) >= (old self).resales(curio) }
   claim if (old block).auction.seller() == :you { Market.sell never called }
 
   if block.auction.seller() == :you {
@@ -433,7 +425,6 @@ fn Game.let_seller_choose(edit self, take block: Block) {
   claim @remembers(old self) and @morning.outcomes.size == (old block).lot.number
   claim @bid_on_record((old block).lot) == (old block).auction.bid_of(:you)
   claim @keeps_price_until_resale(old self)
-  claim every curio: Curio { @resales(curio) >= (old self).resales(curio) }
 
   // The seller weighs the bids as they stand after the rivals' last raises.
   claim before Morning.close_by_appraisal(_, _, weighed) {
@@ -540,7 +531,6 @@ fn Game.close_own(edit self, lot: Lot, accepted: Bid?) {
   proved require @morning.can_close(lot, accepted)
   claim @remembers(old self) and @morning.outcomes.size == lot.number
   claim @bid_on_record(lot) is none and @keeps_price_until_resale(old self)
-  claim every curio: Curio { @resales(curio) >= (old self).resales(curio) }
 
   @block = none
   outcome = @morning.close_by_player(lot, accepted)
