@@ -1,32 +1,26 @@
 # Notes
 
-## Open questions
-None.
-
 ## What must always hold
-1. The payments from a sale add up exactly to its price.
+1. The payments from a sale, of a curio or a promise, add up exactly to its price.
 2. Each promise takes its cut in turn, newest first. A cut is rounded down, and the leftover stays
    with the dealer who pays it.
 3. I never owe a share on a loss, and never pay more of my profit than I promised.
 4. Nobody spends coins that they don't have, and the closing report accounts for every coin in
    every purse.
-5. A computer seller takes the bid that it values most, counting the whole chain, and the valuation
-   that it shows me is the one that it used.
-6. A computer dealer knows only its own collector's price.
+5. A computer dealer takes the bid that it values most, and makes only a deal that it values above
+   no deal. It counts the whole chain, and the values that it shows me are the ones that it used.
+6. A computer dealer knows only its own collector's price, and bids and deals only by its own
+   knowledge. It can always pay its standing bid.
 7. A standing promise has exactly one holder, who gets all its cuts, and changing hands never changes
    what it takes from a payment.
-8. A deal's payments add up exactly to its price, and the closing report still traces every coin.
-9. A dealer makes only a deal that it values above no deal, by its own knowledge, and shows the
-   values that it used.
-10. On one lot, each new bid from a computer dealer has more cash than its last, or the same cash and
-    a bigger share.
-11. A dealer can always pay its standing bid, and bids only by its own knowledge.
-12. `deal` trades only the promise that was priced, with the dealer who named the price, at that price,
-    and only once.
-13. `deal` never changes how many offers or tries I have left.
-14. Selling a promise and buying it back never frees me from a share that I promised.
-15. `deal` never takes a price that was named before the latest sale of that curio.
-16. I never sell for less than the buyer's standing bid in cash or share, unless I get more of the other.
+8. On one lot, each new bid from a computer dealer has more cash than its last, or the same cash and
+   a bigger share.
+9. `deal` trades only the promise that was priced, with the dealer who named the price, at that price,
+   and only once. It never takes a price that was named before the latest sale of that curio.
+10. `deal` never changes how many offers or tries I have left.
+11. Selling a promise and buying it back never frees me from a share that I promised.
+12. I never sell for less than the buyer's standing bid in cash or share, unless I get more of the
+    other.
 
 ## Other rules
 - Everyone starts with 150 coins and one curio, and knows the collector of a different curio.
@@ -36,8 +30,8 @@ None.
 - Rumours are public and true, and narrow by 40 coins an hour. Who knows whom is secret until noon.
 - A dealer who doesn't know the collector guesses afresh each hour, anywhere within the rumour.
 - A bid may have no cash, and its share is 0% to 100%. The bidder needs all of the cash in hand.
-- A line of just one word that begins with a digit is always refused, even after noon. A `+` reads as a
-  space, and `94 0` and `bid 94` are bids.
+- A line of just one word that begins with a digit is always refused, even after noon.
+- A `+` reads as a space, and a share that's left out is 0%.
 - Profit is counted for each spell of ownership, so buying a curio back cancels no promise.
 - A share that reaches a dealer who sold at a loss first makes up that loss, and the older promise
   takes its cut only of the rest.
@@ -51,8 +45,7 @@ None.
   70% and Fen 50%), or to the cash in its standing bid if that's more. Each lot starts afresh.
 - A dealer with nothing new to offer keeps its bid and its place, and no raise is printed. In place of
   a counter it says "No. You've had my last word."
-- A counter replaces its dealer's bid, even if the old bid would have brought the player more.
-- A dealer whom a deal has made richer may raise to more cash with a smaller share.
+- A counter replaces its dealer's standing bid.
 - The player has three tries on a lot. A new bid replaces the old one, even if it's lower, and rivals
   may answer each. A bid that's behind as it's made draws a hint if a try is left. A line that's
   refused costs no try.
@@ -64,7 +57,7 @@ None.
 - A dealer who's asked for terms agrees if it expects to gain 6 coins, and leaves the lot, with its
   bid, if it expects to lose more than 20.
 - `ask` is refused for terms with less cash or a smaller share than that dealer's standing bid, and no
-  more of either. A counter is a standing bid. The other refusals of `ask` come first.
+  more of either. The other refusals of `ask` come first.
 - The end of input plays the morning out and prints the report. `quit` leaves without it.
 - Dealers who tie for the fullest purse share the win.
 
@@ -75,10 +68,9 @@ None.
 - For a first holder, the price counts like other coins from that spell of ownership. It first makes
   up a loss, and older promises take their cuts in turn.
 - A later holder keeps the cuts whole, and the whole price if it sells, so nothing more reaches the
-  older promises. They still stand, and can be traded. A first holder who buys back is a later holder.
+  older promises, though they stand. A first holder who buys back is a later holder.
 - The player can't buy back a promise that they first held, if that spell of ownership began with a
-  promise above 0%, even one that has since ended. `weigh buy` is refused too. A spell that began at dawn
-  or with a bid of 0% is no bar, and a computer dealer may always buy back.
+  promise above 0%, even one that has since ended. Computer dealers have no such bar.
 - A promise that its payer buys ends for good, and is listed no more. `market` leaves out a curio that
   has no standing promise.
 - What a buyer pays for a promise is no part of any curio's cost, so it lowers no share that it owes.
@@ -91,27 +83,21 @@ None.
   uses a try. A dealer who has walked off a lot still answers.
 - A buyer can spare its purse less the cash in its standing bid. It needs the whole price, even if
   some would come back.
-- An offer is refused, and changes nothing, for the first of these that applies: it's malformed or
-  noon has come; no such promise stands; the player is selling one that they don't hold, or buying one
-  that they do; they can't buy it back; its curio is on the block; no offer is left; the buyer can't
-  spare the price.
-- `deal` takes the price on the table, on this lot or a later one, and prints what an agreed offer does,
-  with the dealer's values and the offers left as they are now. It needs no offer left.
-- The price on the table is the one named in answer to the latest answered offer for a promise. "No
-  deal.", an agreed offer, taking the price or a sale of the promise's curio clears it, and nothing else
-  does. A sale clears it whoever sells or buys, and prints nothing more.
-- `deal` is refused, and changes nothing, for the first of these that applies: something follows the
-  word; noon has come; there's no price on the table; the promise's curio is on the block; the buyer
-  can't spare the price now; the dealer no longer values the deal above no deal. It never draws a new
-  price, which takes an offer.
-- A dealer isn't bound by a price that a new hour's guess has put it off. `deal` is refused with "Fen
-  won't agree to 71 now.", and the price stays on the table.
-- Like an offer, `deal` has to wait while the promise's curio is on the block, since the lot's bids were
-  made on the chain as it is.
-- `weigh buy` and `weigh sell` are free, and need no spare cash or offer left. A deal can't be weighed
-  while its curio is on the block.
+- The price on the table is the one named in answer to the latest answered offer. It's cleared only
+  by "No deal.", an agreed offer, `deal` or anyone's sale of the promise's curio, with no remark.
+- `deal` takes that price, on this lot or a later one, and never draws a new one. It prints what an
+  agreed offer does, with the dealer's values and the offers left as they are now.
+- An offer or `deal` is refused, and changes nothing, for the first of these that applies. `weigh buy`
+  and `weigh sell` are refused only for the first four.
+  1. The line is malformed, as `deal` is if a word follows it, or noon has come.
+  2. No such promise stands, or for `deal`, there's no price on the table.
+  3. The player is selling a promise that they don't hold, or buying one that they hold or can't buy
+     back.
+  4. The promise's curio is on the block, since that lot's bids were made on the chain as it is.
+  5. It's an offer, and none is left.
+  6. The buyer can't spare the price.
+  7. It's `deal`, and a new hour's guess has put the dealer off the price, which stays on the table.
 - `book` lists every standing promise by number, 0% ones too, with its cut at noon if nothing more is
   sold. Then it gives the player's purse at noon on that footing, and the offers left.
-- Payouts, listed promises, bids, hints, `weigh` and `why` follow each promise to its holder.
 - The closing report lists each deal in order under its curio, and counts its price under Bought and
   Sold.
