@@ -49,19 +49,17 @@ pub spec fn Game.remembers(self, earlier: Game) -> Bool {
   earlier.morning.outcomes.is_prefix_of(@morning.outcomes)
 }
 
-pub fn Game.hear(edit self, line: Str) {
-  claim @remembers(old self)
-  claim if old @block is some(block) { @honours_bids_on(block) }
+// What holds after any line, obeyed or refused. `move` is none if the line names no move.
+spec fn Game.follows_from(self, earlier: Game, move: Move?) -> Bool {
+  @remembers(earlier) and @has_due_bids(earlier, move) and @has_due_price(earlier, move)
+}
 
-  // A bid that the player can make is recorded, and no other line changes the player's bid.
-  claim if old @block is some(block) {
-    if commands.parse(line) returns :move(:bid(bid))
-        and (old @morning).market.can_bid(block.lot.curio, bid) {
-      @bid_on_record(block.lot) == bid
-    } else {
-      @bid_on_record(block.lot) == block.auction.bid_of(:you)
-    }
-  }
+spec fn move_in(line: Str) -> Move? {
+  if commands.parse(line) returns :move(move) { move } else { none }
+}
+
+pub fn Game.hear(edit self, line: Str) {
+  claim @follows_from(old self, move_in(line))
 
   // The player sells only on a line that accepts that bid, or asks for those terms.
   claim before Morning.close_by_player(_, _, accepted) {
@@ -80,13 +78,6 @@ pub fn Game.hear(edit self, line: Str) {
   claim before Morning.propose(_, _, deal, _) {
     (commands.parse(line) returns :move(:offer(offer)) and is_meant_by(deal, offer))
       or (commands.parse(line) returns :move(:take_price) and old @on_table == deal)
-  }
-
-  // Only an offer puts a price on the table, and only that, taking the price or a resale clears it.
-  claim if commands.parse(line) returns :move(:take_price) {
-    @has_taken_price(old self)
-  } else {
-    commands.parse(line) returns :move(:offer(_)) or @keeps_price_until_resale(old self)
   }
 
   // A line that's refused only draws a remark.
@@ -125,21 +116,7 @@ fn Game.obey(edit self, line: Str) {
 // A move works on a copy of the block, and either puts that back or opens the next lot.
 fn Game.play(edit self, move: Move) {
   proved require if move is :bid(bid) { bid.bidder == :you }
-  claim @remembers(old self)
-  claim if old @block is some(block) { @honours_bids_on(block) }
-  claim if old @block is some(block) {
-    if move is :bid(bid) and (old @morning).market.can_bid(block.lot.curio, bid) {
-      @bid_on_record(block.lot) == bid
-    } else {
-      @bid_on_record(block.lot) == block.auction.bid_of(:you)
-    }
-  }
-
-  claim if move is :take_price {
-    @has_taken_price(old self)
-  } else {
-    move is :offer(_) or @keeps_price_until_resale(old self)
-  }
+  claim @follows_from(old self, move)
 
   block = @current_block()
   match move {

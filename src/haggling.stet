@@ -23,6 +23,18 @@ spec fn Game.honours_bids_on(self, earlier: Block) -> Bool {
   }
 }
 
+// No computer dealer has lowered its bid. A bid that the player can make is recorded, and nothing
+// else changes the player's bid.
+spec fn Game.has_due_bids(self, earlier: Game, move: Move?) -> Bool {
+  block = earlier.block else return true
+  @honours_bids_on(block)
+    and if move is some(:bid(bid)) and earlier.morning.market.can_bid(block.lot.curio, bid) {
+      @bid_on_record(block.lot) == bid
+    } else {
+      @bid_on_record(block.lot) == block.auction.bid_of(:you)
+    }
+}
+
 fn Game.open_next_lot(edit self) {
   claim @morning.outcomes == (old @morning).outcomes and @on_table == old @on_table
 

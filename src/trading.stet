@@ -188,3 +188,12 @@ spec fn Game.keeps_price_until_resale(self, earlier: Game) -> Bool {
     @on_table is none
   }
 }
+
+// Only an offer puts a price on the table, and only that, taking the price or a resale clears it.
+spec fn Game.has_due_price(self, earlier: Game, move: Move?) -> Bool {
+  if move is some(:take_price) {
+    @has_taken_price(earlier)
+  } else {
+    move is some(:offer(_)) or @keeps_price_until_resale(earlier)
+  }
+}
