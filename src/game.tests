@@ -4,24 +4,41 @@ import ./morning { Outcome }
 import ./onlooker
 import ./tactics { Bidder }
 
-// With this seed you sell the first lot, and Fen the second.
-fn new_game() -> Game {
-  var game = Game(1)
-  _ = game.take_output()
-  game
-}
-
-fn Game.reply(edit self, line: Str) -> Text {
+// Types a line, and returns all that it prints.
+fn Game.screen_after(edit self, line: Str) -> Text {
+  _ = @take_output()
   @hear(line)
   @take_output().join("\n")
 }
 
-test "a seller can accept a bid, or name terms" {
-  var game = new_game()
-  expect game.reply("accept fen").starts_with("Sold to Fen")
+// Types a line, and returns what it prints before the next prompt.
+fn Game.enter(edit self, line: Str) -> Text {
+  screen = @screen_after(line)
+  screen.lines().filter(each => not each.starts_with("> ")).join("\n")
+}
 
-  game = new_game()
-  expect game.reply("ask osip 30 70").contains("Sold to Osip for 30 + 70%!")
+// Types lines that are separated by commas, and drops what they print.
+fn Game.play_through(edit self, lines: Str) {
+  for line in lines.split(',') { _ = @enter(line) }
+}
+
+fn Game.pass_lots(edit self, count: Size) {
+  for _ in 0..count { @play_through("pass") }
+}
+
+// With seed 1 you sell the first lot, and Fen the second.
+fn game_after(lines: Str, seed: u64 = 1) -> Game {
+  var game = Game(seed)
+  game.play_through(lines)
+  game
+}
+
+test "a seller can accept a bid, or name terms" {
+  var game = Game(1)
+  expect game.enter("accept fen").starts_with("Sold to Fen")
+
+  game = Game(1)
+  expect game.enter("ask osip 30 70").contains("Sold to Osip for 30 + 70%!")
 }
 
 test "ask is refused for any other reason before terms that are below the dealer's bid" {
@@ -31,11 +48,11 @@ test "ask is refused for any other reason before terms that are below the dealer
     ("noon", "The trading is over."),
   )
   var game = game_after(before)
-  expect game.reply("ask marta 0").starts_with(message)
+  expect game.enter("ask marta 0").starts_with(message)
 }
 
 test "a dealer who has walked off can't be sold to" {
-  var game = new_game()
+  var game = Game(1)
   game.block = Block {
     lot: game.morning.lot() else panic("the morning has just begun"),
     auction: Auction(game.morning.market.chain(:vase), 100, [
@@ -43,68 +60,60 @@ test "a dealer who has walked off can't be sold to" {
     ]),
   }
 
-  expect game.reply("ask osip 110 50").contains("Osip walks off.")
-  expect game.reply("accept osip").starts_with("Osip has no bid in.")
-  expect game.reply("ask osip 1 0").starts_with("Osip has left.")
+  expect game.enter("ask osip 110 50").contains("Osip walks off.")
+  expect game.enter("accept osip").starts_with("Osip has no bid in.")
+  expect game.enter("ask osip 1 0").starts_with("Osip has left.")
 }
 
 test "a buyer gets hints, and three tries" {
-  var game = new_game()
-  _ = game.reply("keep")
-  for _ in 0..2 { expect game.reply("bid 1").contains("Fen: \"Make it ") }
-  expect game.reply("bid 1").contains("--- Lot 3 of 16")
+  var game = game_after("keep")
+  for _ in 0..2 { expect game.enter("bid 1").contains("Fen: \"Make it ") }
+  expect game.enter("bid 1").contains("--- Lot 3 of 16")
 }
 
 test "a seller doesn't call a purse too light when part of it would win" {
-  var game = Game(1281)
-  for line in ["pass", "pass", "ask osip 11 95", "pass", "pass", "bid 77 92"] {
-    _ = game.reply(line)
-  }
+  var game = game_after("pass, pass, ask osip 11 95, pass, pass, bid 77 92", seed: 1281)
 
   // You have 84 coins. Osip owes you 95% of the cash, and rounding makes some smaller bids better.
-  expect game.reply("bid 56 62").contains("Osip: \"Make it 79 + 100%, and I'm listening.\"")
-  expect game.reply("bid 79 100").contains("Sold to you for 79 + 100%!")
+  expect game.enter("bid 56 62").contains("Osip: \"Make it 79 + 100%, and I'm listening.\"")
+  expect game.enter("bid 79 100").contains("Sold to you for 79 + 100%!")
 }
 
 test "a seller has three tries, and can still accept a bid after them" {
-  var game = new_game()
-  for _ in 0..3 { expect game.reply("ask fen 0 100").starts_with("Fen: \"") }
-  expect game.reply("ask fen 1").starts_with("The dealers have had enough haggling.")
-  expect game.reply("accept fen").starts_with("Sold to Fen")
+  var game = Game(1)
+  for _ in 0..3 { expect game.enter("ask fen 0 100").starts_with("Fen: \"") }
+  expect game.enter("ask fen 1").starts_with("The dealers have had enough haggling.")
+  expect game.enter("accept fen").starts_with("Sold to Fen")
 }
 
 test "the seller weighs the player's last bid, however the lot ends" {
   (ending, weighed) = each(("pass", "20 + 5%"), ("noon", "20 + 5%"), ("bid 10 0", "10 + 0%"))
-  var game = new_game()
-  for line in ["keep", "bid 30 10", "bid 20 5", "bid 999", "weigh 40", ending] {
-    _ = game.reply(line)
-  }
-
-  reasons = game.reply("why 2")
+  var game = game_after("keep, bid 30 10, bid 20 5, bid 999, weigh 40, {ending}")
+  reasons = game.enter("why 2")
   rows = reasons.lines().filter(row => row.starts_with("  You"))
   expect rows.size == 1 and rows[0].contains(" {weighed} ")
 }
 
 test "the market shows this hour's rumours, and the price of the player's friend" {
-  var game = new_game()
+  var game = Game(1)
   for width in [160, 120, 80, 40] {
     for _ in Curio.all {
-      survey = game.reply("market")
+      survey = game.enter("market")
       for row in survey.lines()[1..5] {
         figures = row.words().filter_map(word => word.to_int())
         expect figures[figures.size - 1] - figures[1]
           == if row.contains("globe") { 0 } else { width }
       }
 
-      _ = game.reply("pass")
+      game.play_through("pass")
     }
   }
 }
 
 test "a player whose bid is overtaken gets to try again" {
-  var game = new_game()
-  for _ in 0..2 { _ = game.reply("pass") }
-  expect game.reply("bid 100 40") == """
+  var game = Game(1)
+  game.pass_lots(2)
+  expect game.screen_after("bid 100 40") == """
     You bid 100 + 40%.
     Osip raises to 98 + 30%.
     Fen raises to 111 + 50%.
@@ -114,19 +123,19 @@ test "a player whose bid is overtaken gets to try again" {
 }
 
 test "the player's offers are worked out from this hour's rumour" {
-  var game = new_game()
-  for _ in 0..7 { _ = game.reply("pass") }
+  var game = Game(1)
+  game.pass_lots(7)
 
   // At 10 o'clock the vase is said to be worth 130 to 210, and it has never been resold.
-  shown = game.reply("pass")
+  shown = game.enter("pass")
   expect shown.contains("Countess Orlova would pay its next owner 150 to 230.")
   expect shown.contains("Fen bids 74 + 70%, which leaves you 74 now and 53 to 109 at noon.")
   expect shown.contains("Keeping it until noon would leave you 130 to 210.")
 }
 
 test "at noon each collector winks at its real friend" {
-  var game = new_game()
-  shown = game.reply("noon")
+  var game = Game(1)
+  shown = game.enter("noon")
   for curio in Curio.all {
     expect shown.contains(
       "{curio.collector} winks at {game.morning.collector(curio).friend.object},"
@@ -135,9 +144,8 @@ test "at noon each collector winks at its real friend" {
 }
 
 test "a bid that nobody can top wins at once" {
-  var game = new_game()
-  _ = game.reply("keep")
-  expect game.reply("bid 150 100").contains("Sold to you for 150 + 100%!")
+  var game = game_after("keep")
+  expect game.enter("bid 150 100").contains("Sold to you for 150 + 100%!")
 }
 
 test "a refused move changes nothing, and costs no try" {
@@ -155,52 +163,49 @@ test "a refused move changes nothing, and costs no try" {
     ("noon", "weigh buy 2 5", "The trading is over."),
     ("noon", "noon", "The trading is over."),
   )
-  var game = new_game()
-  _ = game.reply(before)
+  var game = game_after(before)
   untouched = copy game
-  expect game.reply(line).starts_with(message)
+  expect game.enter(line).starts_with(message)
   expect game == untouched
 }
 
 test "a valuation is shown only afterward, and then never changes" {
-  var game = new_game()
-  _ = game.reply("keep")
-  expect game.reply("why").starts_with("Ask again")
-  expect game.reply("why 1").starts_with("That lot was yours.")
-  for number in [-1, 0, 2, 17] { expect game.reply("why {number}").starts_with("No lot") }
+  var game = game_after("keep")
+  expect game.enter("why").starts_with("Ask again")
+  expect game.enter("why 1").starts_with("That lot was yours.")
+  for number in [-1, 0, 2, 17] { expect game.enter("why {number}").starts_with("No lot") }
 
-  _ = game.reply("bid 150 100")
-  shown = game.reply("why")
+  game.play_through("bid 150 100")
+  shown = game.enter("why")
   expect shown.lines().any(line => line.starts_with("  You") and line.ends_with("<- chosen"))
 
-  _ = game.reply("noon")
-  expect game.reply("why 2").cut('>').0 == shown.cut('>').0
-  expect game.reply("why").starts_with("Lot 16:")
+  game.play_through("noon")
+  expect game.enter("why 2") == shown
+  expect game.enter("why").starts_with("Lot 16:")
 }
 
 test "weighing terms and looking around are free" {
-  var game = new_game()
+  var game = game_after("")
   untouched = copy game
 
   // Rumour has the next owner getting 80 to 240.
-  expect game.reply("weigh 100 50")
+  expect game.enter("weigh 100 50")
     .starts_with("Selling for 100 + 50% would leave you 100 now and 0 to 70 at noon.")
-  expect game.reply("market").count("60 to 220") == 3
-  expect game.reply("help").starts_with("When a dealer is selling:")
+  expect game.enter("market").count("60 to 220") == 3
+  expect game.enter("help").starts_with("When a dealer is selling:")
   expect game == untouched
 
-  _ = game.reply("ask osip 30 70")
-  expect game.reply("weigh 100 50").contains("would gain you -20 to 70.")
-  expect game.reply("market").contains("vase:\n  Osip must give you 70% of anything over 30.")
+  game.play_through("ask osip 30 70")
+  expect game.enter("weigh 100 50").contains("would gain you -20 to 70.")
+  expect game.enter("market").contains("vase:\n  Osip must give you 70% of anything over 30.")
 }
 
 test "the book numbers promises by their lots, and lists one for 0%" {
-  var game = new_game()
-  for line in ["keep", "bid 150 0"] { _ = game.reply(line) }
+  var game = game_after("keep, bid 150 0")
   untouched = copy game
 
   // The vase would bring you 60 to 220, and the clock 80 to 240.
-  expect game.reply("book").starts_with("""
+  expect game.enter("book").starts_with("""
       #2 clock: You must give Fen 0% of anything over 150 (0 at noon).
     If nothing more is sold, you'll have 140 to 460 at noon.
     """)
@@ -208,20 +213,13 @@ test "the book numbers promises by their lots, and lists one for 0%" {
 }
 
 test "weighing a deal is free, and needs no spare cash" {
-  var game = new_game()
-  for line in ["accept osip", "pass"] { _ = game.reply(line) }
+  var game = game_after("accept osip, pass")
   untouched = copy game
 
   // Osip owes you 0 to 87 at noon, and Marta owes Fen 0 to 52.
-  expect game.reply("weigh sell 1 osip 71").contains("by 71 now, and by -16 to 71 in all by noon.")
-  expect game.reply("weigh buy 2 500").contains("by -500 now, and by -500 to -448 in all by noon.")
+  expect game.enter("weigh sell 1 osip 71").contains("by 71 now, and by -16 to 71 in all by noon.")
+  expect game.enter("weigh buy 2 500").contains("by -500 now, and by -500 to -448 in all by noon.")
   expect game == untouched
-}
-
-fn game_after(lines: Str) -> Game {
-  var game = new_game()
-  for line in lines.split(',') { _ = game.reply(line) }
-  game
 }
 
 test "an offer is refused for the first reason that applies, and changes nothing" {
@@ -247,7 +245,7 @@ test "an offer is refused for the first reason that applies, and changes nothing
   )
   var game = game_after(before)
   untouched = copy game
-  expect game.reply(line).starts_with(message)
+  expect game.enter(line).starts_with(message)
   expect game == untouched
 }
 
@@ -267,61 +265,59 @@ test "deal is refused for the first reason that applies, and changes nothing" {
     (buying, 2, "Fen won't agree to 1 now."),  // Only the hour has changed.
   )
   var game = game_after(before)
-  for _ in 0..lots { _ = game.reply("pass") }
+  game.pass_lots(lots)
   untouched = copy game
-  expect game.reply("deal").starts_with("{message}\n> ")
+  expect game.enter("deal") == message
   expect game == untouched
 }
 
 test "deal can't spend the cash in the player's bid, and works once that's lowered" {
-  var game = Game(16)
-  for line in ["pass", "buy 1 0", "bid 81 0"] { _ = game.reply(line) }
-  expect game.reply("deal").starts_with("You can only spare 69 coins.")
+  var game = game_after("pass, buy 1 0, bid 81 0", seed: 16)
+  expect game.enter("deal").starts_with("You can only spare 69 coins.")
 
-  _ = game.reply("bid 80 0")
-  shown = game.reply("deal")
+  game.play_through("bid 80 0")
+  shown = game.screen_after("deal")
   expect shown.starts_with("Osip sold promise 1 to you for 70.")
   expect shown.ends_with("> You have 80 coins and 1 try. bid CASH SHARE, or pass?")
 }
 
 test "offers last the hour, and unused ones lapse" {
   var game = game_after("accept osip, sell 1 fen 99, pass, pass")
-  expect game.reply("book").contains("You have 2 offers left this hour.")
+  expect game.enter("book").contains("You have 2 offers left this hour.")
 
-  _ = game.reply("pass")
-  expect game.reply("book").contains("You have 3 offers left this hour.")
+  game.play_through("pass")
+  expect game.enter("book").contains("You have 3 offers left this hour.")
 }
 
 test "after a deal, a rival's bid stands and its next keeps the cash that it had bid" {
   var game = game_after("accept osip")
 
   // Osip has 45 coins, and 31 of them are in his bid. That's more than 70% of what he'll have left.
-  expect game.reply("sell 1 osip 14")
+  expect game.enter("sell 1 osip 14")
     .starts_with("You sold promise 1 to Osip for 14, which ends it.")
   expect game.block?.auction.bid_of(:osip) == Bid { bidder: :osip, cash: 31, share: 30 }
-  expect game.reply("pass").starts_with("Osip raises to 31 + 70%.")
-  expect not game.reply("market").contains("Promises on the vase")
+  expect game.enter("pass").starts_with("Osip raises to 31 + 70%.")
+  expect not game.enter("market").contains("Promises on the vase")
 }
 
 test "help lists the commands for promises" {
-  var game = new_game()
+  var game = Game(1)
   command = each("book", "buy 3 40", "sell 3 fen 40", "deal ", "weigh buy 3 40")
-  expect game.reply("help").contains("\n  {command}")
+  expect game.enter("help").contains("\n  {command}")
 }
 
 test "buying a curio back can gain least or most in the middle of the rumour" {
   (weighed, gain) = each(("10 70", "27 to 38"), ("0 60", "38 to 49"), ("120 100", "12 to 13"))
-  var game = new_game()
-  for line in ["accept osip", "pass", "pass", "pass"] { _ = game.reply(line) }
+  var game = game_after("accept osip, pass, pass, pass")
 
   // Osip owes you 65% of anything over 105, so a higher price helps you even if you don't buy.
-  expect game.reply("weigh {weighed}").contains("would gain you {gain}.")
+  expect game.enter("weigh {weighed}").contains("would gain you {gain}.")
 }
 
 test "the largest cash that can be typed can be weighed on any lot" {
-  var game = new_game()
+  var game = Game(1)
   while game.block is not none {
-    expect game.reply("weigh {Size.largest()} 100").contains("noon")
+    expect game.enter("weigh {Size.largest()} 100").contains("noon")
     for promise in game.morning.promises() {
       offer = if promise.holder == :you {
         "sell {promise.number} fen"
@@ -329,21 +325,20 @@ test "the largest cash that can be typed can be weighed on any lot" {
         "buy {promise.number}"
       }
 
-      shown = game.reply("weigh {offer} {Size.largest()}")
+      shown = game.enter("weigh {offer} {Size.largest()}")
       expect shown.contains(
         if game.block?.lot.curio == promise.curio { "on the block" } else { "noon" }
       )
     }
 
-    _ = game.reply("bid 100 100")
-    _ = game.reply("pass")
+    game.play_through("bid 100 100, pass")
   }
 }
 
 // The row that's marked has the greatest worth, and has the terms that went into the ledger.
 fn expect_reasons_match(edit game: Game, outcome: Outcome) {
-  rows = game.reply("why {outcome.lot.number}").lines().map(line => "{line}")
-  body = rows[2..rows.size - 3]
+  rows = game.enter("why {outcome.lot.number}").lines().map(line => "{line}")
+  body = rows[2..rows.size - 2]
   [chosen] = body.filter(row => row.ends_with("<- chosen")) else panic("one row is marked")
   for row in body { expect last_number(row) <= last_number(chosen) }
   if outcome.sale?.buyer is some(:dealer(bid)) {
@@ -385,15 +380,13 @@ fn Game.offer_for(self, pick: u8, rival: Dealer) -> Text? {
 // be agreed to, and no price that's better for the player may be.
 fn Game.haggle(edit self, offer: Str, price: Int) {
   var trial = copy self
-  _ = trial.take_output()
-  remark = trial.reply("{offer} {price}")
+  remark = trial.enter("{offer} {price}")
   (_, some(rest)) = remark.cut_text("Make it ") else return @hear("{offer} {price}")
   counter = rest.cut('.').0.to_int() else panic("a counter names a price")
 
   trial = copy self
-  _ = trial.take_output()
   better = if offer.starts_with("buy") { counter - 1 } else { counter + 1 }
-  expect not trial.reply("{offer} {better}").contains(" sold promise ")
+  expect not trial.enter("{offer} {better}").contains(" sold promise ")
 
   @hear("{offer} {counter}")
   expect @morning.market.sales.size == trial.morning.market.sales.size + 1
@@ -447,7 +440,7 @@ test "ask refuses just the terms that fall short of that dealer's bid, and chang
   var game = Game(seed), rng = random.new(seed)
   while copy game.block is some(block) {
     if block.auction.seller() != :you {
-      _ = game.reply(game.leading_bid(30).map(bid => terms(bid)) else "pass")
+      _ = game.enter(game.leading_bid(30).map(bid => terms(bid)) else "pass")
       continue
     }
 
@@ -458,9 +451,9 @@ test "ask refuses just the terms that fall short of that dealer's bid, and chang
       for more_share in [-bid.share, -1, 0, 1] {
         var trial = Game { ..game, output: [] }
         if bid.cash + more_cash < 0 { continue }
-        shown = trial.reply("ask {rival.name} {bid.cash + more_cash} {bid.share + more_share}")
+        shown = trial.enter("ask {rival.name} {bid.cash + more_cash} {bid.share + more_share}")
         if standing is not none and max(more_cash, more_share) <= 0 and more_cash + more_share < 0 {
-          expect shown.starts_with("{rival.subject} has already bid {terms(bid)}.\n> ")
+          expect shown == "{rival.subject} has already bid {terms(bid)}."
           expect trial == Game { ..game, output: [] }
         } else {
           expect not shown.contains("already")
@@ -470,7 +463,7 @@ test "ask refuses just the terms that fall short of that dealer's bid, and chang
 
     // Steep terms draw a counter, or drive the dealer off.
     is_done = block.tries == 1 or rng.below(4) == 0
-    _ = game.reply(if is_done { "keep" } else { "ask {rival.name} {bid.cash} 100" })
+    _ = game.enter(if is_done { "keep" } else { "ask {rival.name} {bid.cash} 100" })
   }
 }
 
@@ -514,14 +507,14 @@ test "no dealer lowers its bid, whatever deals come between its bids" (
 // to, but for the offer that it would use, and otherwise change nothing. Returns whether it traded.
 fn Game.expect_deal_matches(self, priced: Text?) -> Bool {
   var taken = Game { ..self, output: [] }, retyped = Game { ..self, output: [], offers: [] }
-  shown = taken.reply("deal")
-  due = if priced is some(offer) { retyped.reply(offer) } else { "There's no price on the table." }
+  shown = taken.enter("deal")
+  due = if priced is some(offer) { retyped.enter(offer) } else { "There's no price on the table." }
   if not due.contains(" sold promise ") {
     expect taken == Game { ..self, output: [] }
     if due.contains(" left this hour.") {
       expect shown.starts_with("{due.cut(':').0} won't agree to ")
     } else {
-      expect shown.cut('\n').0 == due.cut('\n').0
+      expect shown == due
     }
 
     return false
@@ -586,20 +579,20 @@ test "the player can buy back just the promises that it had promised no share of
     for promise in game.morning.promises() {
       number = promise.number
       if promise.holder == :you {
-        _ = game.reply("sell {number} {Dealer.all[rng.between(1, 3)].name} {rng.below(3)}")
+        _ = game.enter("sell {number} {Dealer.all[rng.between(1, 3)].name} {rng.below(3)}")
       } else {
-        refusal = "You can't buy promise {number} back, since you promised a share of it.\n"
+        refusal = "You can't buy promise {number} back, since you promised a share of it."
         untouched = copy game
-        expect game.reply("weigh buy {number} 0").starts_with(refusal) == barred.has(number)
+        expect (game.enter("weigh buy {number} 0") == refusal) == barred.has(number)
         if barred.has(number) {
-          expect game.reply("buy {number} {rng.below(200)}").starts_with(refusal)
+          expect game.enter("buy {number} {rng.below(200)}") == refusal
           expect game == untouched
         }
       }
     }
 
     is_selling = block.auction.seller() == :you
-    shown = game.reply(
+    shown = game.enter(
       if is_selling {
         "accept {Dealer.all[rng.between(1, 3)].name}"
       } else {
@@ -613,7 +606,7 @@ test "the player can buy back just the promises that it had promised no share of
     } else if is_selling and shown.starts_with("Sold to ") {
       if promised[curio] > 0 { barred.push(block.lot.number) }
     } else if shown.contains("has no bid in") {
-      _ = game.reply("keep")
+      game.play_through("keep")
     }
   }
 }

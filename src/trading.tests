@@ -1,22 +1,5 @@
 // The owner's cases on buying and selling promises. Each plays the case's lines, and checks the
 // replies about promises as far as the prompt, and the bidding after a deal as far as the hammer.
-import ./game { Game }
-
-fn Game.play_through(edit self, lines: Str) {
-  for line in lines.split(',') { @hear(line) }
-  _ = @take_output()
-}
-
-fn Game.pass_lots(edit self, count: Size) {
-  for _ in 0..count { @play_through("pass") }
-}
-
-fn Game.reply_to(edit self, line: Str) -> Text {
-  _ = @take_output()
-  @hear(line)
-  lines = @take_output()
-  lines[..lines.size - 1].join("\n")
-}
 
 test "the introduction ends with a line on promises" {
   var game = Game(1)
@@ -27,20 +10,20 @@ test "the introduction ends with a line on promises" {
 
 test "the book follows the morning" {
   var game = Game(1)
-  expect game.reply_to("book") == """
+  expect game.enter("book") == """
     If nothing more is sold, you'll have 210 to 370 at noon.
     You have 3 offers left this hour.
     """
 
   game.play_through("accept osip")
-  expect game.reply_to("book") == """
+  expect game.enter("book") == """
       #1 vase: Osip must give you 65% of anything over 105 (0 to 87 at noon).
     If nothing more is sold, you'll have 255 to 342 at noon.
     You have 3 offers left this hour.
     """
 
   game.pass_lots(7)
-  expect game.reply_to("book") == """
+  expect game.enter("book") == """
       #1 vase: Osip must give you 65% of anything over 10 (10 to 28 at noon).
       #2 clock: Marta must give Fen 50% of anything over 11 (1 to 13 at noon).
       #3 owl: Fen must give Marta 50% of anything more (10 to 38 at noon).
@@ -55,35 +38,34 @@ test "the book follows the morning" {
 }
 
 test "a dealer counters, agrees, and sells only at its own price" {
-  var game = Game(1)
-  game.play_through("accept osip")
-  expect game.reply_to("weigh sell 1 fen 71")
+  var game = game_after("accept osip")
+  expect game.enter("weigh sell 1 fen 71")
     == "That deal would change your purse by 71 now, and by -16 to 71 in all by noon."
-  expect game.reply_to("sell 1 fen 72") == """
+  expect game.enter("sell 1 fen 72") == """
     Fen: "Make it 71."
     You have 2 offers left this hour.
     """
 
-  expect game.reply_to("sell 1 fen 71") == """
+  expect game.enter("sell 1 fen 71") == """
     You sold promise 1 to Fen for 71.
       You got 71 and kept it all.
       Fen expects 230 for the vase, and values the deal at 1 against 0 for no deal.
     You have 1 offer left this hour.
     """
 
-  expect game.reply_to("book") == """
+  expect game.enter("book") == """
       #1 vase: Osip must give Fen 65% of anything over 105 (0 to 87 at noon).
     If nothing more is sold, you'll have 326 at noon.
     You have 1 offer left this hour.
     """
 
-  expect game.reply_to("buy 1 72") == """
+  expect game.enter("buy 1 72") == """
     Fen: "Make it 73."
     You have 0 offers left this hour.
     """
 
-  expect game.reply_to("buy 1 200") == "The dealers have heard enough offers this hour."
-  expect game.reply_to("book") == """
+  expect game.enter("buy 1 200") == "The dealers have heard enough offers this hour."
+  expect game.enter("book") == """
       #1 vase: Osip must give Fen 65% of anything over 105 (0 to 87 at noon).
     If nothing more is sold, you'll have 326 at noon.
     You have 0 offers left this hour.
@@ -91,10 +73,9 @@ test "a dealer counters, agrees, and sells only at its own price" {
 }
 
 test "a first holder's price goes down the chain, and the older promises then get nothing" {
-  var game = Game(1)
-  game.play_through("accept osip")
+  var game = game_after("accept osip")
   game.pass_lots(8)
-  expect game.reply_to("book") == """
+  expect game.enter("book") == """
       #1 vase: Osip must give you 65% of anything more (6 to 18 at noon).
       #2 clock: Marta must give Fen 50% of anything over 11 (1 to 13 at noon).
       #3 owl: Fen must give Marta 50% of anything more (10 to 38 at noon).
@@ -108,14 +89,14 @@ test "a first holder's price goes down the chain, and the older promises then ge
     You have 3 offers left this hour.
     """
 
-  expect game.reply_to("weigh buy 9 60")
+  expect game.enter("weigh buy 9 60")
     == "That deal would change your purse by -47 now, and by -22 to 18 in all by noon."
-  expect game.reply_to("buy 9 35") == """
+  expect game.enter("buy 9 35") == """
     Marta: "Make it 36."
     You have 2 offers left this hour.
     """
 
-  expect game.reply_to("buy 9 60") == """
+  expect game.enter("buy 9 60") == """
     Marta sold promise 9 to you for 60.
       Marta got 60, paid Osip 21 (35% of 60 profit) and kept 39.
       Osip got 21, paid you 13 (65% of 21 profit) and kept 8.
@@ -124,7 +105,7 @@ test "a first holder's price goes down the chain, and the older promises then ge
     You have 1 offer left this hour.
     """
 
-  expect game.reply_to("book") == """
+  expect game.enter("book") == """
       #1 vase: Osip must give you 65% of anything more (0 at noon).
       #2 clock: Marta must give Fen 50% of anything over 11 (1 to 13 at noon).
       #3 owl: Fen must give Marta 50% of anything more (10 to 38 at noon).
@@ -138,29 +119,28 @@ test "a first holder's price goes down the chain, and the older promises then ge
     You have 1 offer left this hour.
     """
 
-  expect game.reply_to("sell 1 fen 0") == """
+  expect game.enter("sell 1 fen 0") == """
     Fen: "No deal."
     You have 0 offers left this hour.
     """
 }
 
 test "a payer buys its way out" {
-  var game = Game(1)
-  game.play_through("accept osip")
+  var game = game_after("accept osip")
   game.pass_lots(4)
-  expect game.reply_to("sell 1 osip 40") == """
+  expect game.enter("sell 1 osip 40") == """
     Osip: "Make it 10."
     You have 2 offers left this hour.
     """
 
-  expect game.reply_to("sell 1 osip 10") == """
+  expect game.enter("sell 1 osip 10") == """
     You sold promise 1 to Osip for 10, which ends it.
       You got 10 and kept it all.
       Osip expects 190 for the vase, and values the deal at 16 against 15 for no deal.
     You have 1 offer left this hour.
     """
 
-  expect game.reply_to("book") == """
+  expect game.enter("book") == """
       #2 clock: Marta must give Fen 50% of anything over 135 (0 to 47 at noon).
       #3 owl: Fen must give Marta 50% of anything over 91 (14 to 74 at noon).
       #4 globe: Fen must give Osip 70% of anything over 97 (44 at noon).
@@ -169,42 +149,42 @@ test "a payer buys its way out" {
     You have 1 offer left this hour.
     """
 
-  expect game.reply_to("buy 1 5") == "There's no promise 1."
+  expect game.enter("buy 1 5") == "There's no promise 1."
 }
 
 test "offers are refused, and weighing is still free" {
   var game = Game(1)
-  expect game.reply_to("buy 1 5") == "There's no promise 1."
+  expect game.enter("buy 1 5") == "There's no promise 1."
   game.play_through("accept osip")
-  expect game.reply_to("buy 1 5") == "Promise 1 is yours already."
-  expect game.reply_to("sell 1 osip 15") == "Osip can only spare 14 coins."
+  expect game.enter("buy 1 5") == "Promise 1 is yours already."
+  expect game.enter("sell 1 osip 15") == "Osip can only spare 14 coins."
   game.pass_lots(1)
-  expect game.reply_to("sell 2 osip 1") == "Promise 2 isn't yours to sell."
+  expect game.enter("sell 2 osip 1") == "Promise 2 isn't yours to sell."
   game.play_through("bid 20 0")
-  expect game.reply_to("weigh buy 2 500")
+  expect game.enter("weigh buy 2 500")
     == "That deal would change your purse by -500 now, and by -500 to -448 in all by noon."
-  expect game.reply_to("buy 2 236") == "You can only spare 235 coins."
-  expect game.reply_to("buy 2 0") == """
+  expect game.enter("buy 2 236") == "You can only spare 235 coins."
+  expect game.enter("buy 2 0") == """
     Fen: "Make it 1."
     You have 2 offers left this hour.
     """
 
-  expect game.reply_to("buy 2 0") == """
+  expect game.enter("buy 2 0") == """
     Fen: "Make it 1."
     You have 1 offer left this hour.
     """
 
-  expect game.reply_to("buy 2 0") == """
+  expect game.enter("buy 2 0") == """
     Fen: "Make it 1."
     You have 0 offers left this hour.
     """
 
-  expect game.reply_to("buy 2 1") == "The dealers have heard enough offers this hour."
-  expect game.reply_to("weigh buy 2 1")
+  expect game.enter("buy 2 1") == "The dealers have heard enough offers this hour."
+  expect game.enter("weigh buy 2 1")
     == "That deal would change your purse by -1 now, and by -1 to 51 in all by noon."
   game.pass_lots(2)
-  expect game.reply_to("sell 1 fen 5") == "The vase is on the block. Wait until its lot closes."
-  expect game.reply_to("book") == """
+  expect game.enter("sell 1 fen 5") == "The vase is on the block. Wait until its lot closes."
+  expect game.enter("book") == """
       #1 vase: Osip must give you 65% of anything over 105 (3 to 81 at noon).
       #2 clock: Marta must give Fen 50% of anything over 135 (0 to 47 at noon).
       #3 owl: Fen must give Marta 50% of anything over 91 (14 to 74 at noon).
@@ -214,8 +194,8 @@ test "offers are refused, and weighing is still free" {
     """
 
   game.play_through("noon")
-  expect game.reply_to("book") == "The trading is over."
-  expect game.reply_to("buy 2 1") == "The trading is over."
+  expect game.enter("book") == "The trading is over."
+  expect game.enter("buy 2 1") == "The trading is over."
 }
 
 test "the player buys a way out, and the report shows each deal" {
@@ -223,7 +203,7 @@ test "the player buys a way out, and the report shows each deal" {
   game.pass_lots(4)
   game.play_through("bid 90 40")
   game.pass_lots(10)
-  expect game.reply_to("book") == """
+  expect game.enter("book") == """
       #1 vase: Osip must give Marta 50% of anything over 15 (0 at noon).
       #2 clock: Marta must give Osip 10% of anything over 52 (0 at noon).
       #5 vase: You must give Osip 40% of anything over 90 (8 at noon).
@@ -237,16 +217,16 @@ test "the player buys a way out, and the report shows each deal" {
     You have 3 offers left this hour.
     """
 
-  expect game.reply_to("weigh buy 5 13")
+  expect game.enter("weigh buy 5 13")
     == "That deal would change your purse by -13 now, and by -5 in all by noon."
-  expect game.reply_to("buy 5 13") == """
+  expect game.enter("buy 5 13") == """
     Osip sold promise 5 to you for 13, which ends it.
       Osip got 13 and kept it all (no profit, so no share).
       Osip expects 130 for the vase, and values the deal at 13 against 12 for no deal.
     You have 2 offers left this hour.
     """
 
-  expect game.reply_to("buy 15 19") == """
+  expect game.enter("buy 15 19") == """
     Osip sold promise 15 to you for 19.
       Osip got 19, paid Marta 2 (30% of 8 profit) and kept 17.
       Marta got 2 and kept it all (no profit, so no share).
@@ -254,7 +234,7 @@ test "the player buys a way out, and the report shows each deal" {
     You have 1 offer left this hour.
     """
 
-  expect game.reply_to("book") == """
+  expect game.enter("book") == """
       #1 vase: Osip must give Marta 50% of anything over 2 (0 at noon).
       #2 clock: Marta must give Osip 10% of anything over 52 (0 at noon).
       #6 clock: Osip must give Marta 30% of anything more (8 to 12 at noon).
@@ -267,7 +247,7 @@ test "the player buys a way out, and the report shows each deal" {
     You have 1 offer left this hour.
     """
 
-  report = game.reply_to("keep")
+  report = game.enter("keep")
   expect report.contains("""
     The vase
       8:00 Marta sold it to Osip for 105 + 50%.
@@ -311,7 +291,7 @@ test "the player buys a way out, and the report shows each deal" {
 test "a first holder who buys back is a later holder" {
   var game = Game(13)
   game.pass_lots(15)
-  expect game.reply_to("buy 15 54") == """
+  expect game.enter("buy 15 54") == """
     Osip sold promise 15 to you for 54.
       Osip got 54, paid Fen 2 (30% of 8 profit) and kept 52.
       Fen got 2, paid Marta 1 (50% of 2 profit) and kept 1.
@@ -320,19 +300,19 @@ test "a first holder who buys back is a later holder" {
     You have 2 offers left this hour.
     """
 
-  expect game.reply_to("sell 15 osip 70") == """
+  expect game.enter("sell 15 osip 70") == """
     Osip: "Make it 55."
     You have 1 offer left this hour.
     """
 
-  expect game.reply_to("sell 15 osip 55") == """
+  expect game.enter("sell 15 osip 55") == """
     You sold promise 15 to Osip for 55.
       You got 55 and kept it all.
       Osip expects 260 for the owl, and values the deal at 1 against 0 for no deal.
     You have 0 offers left this hour.
     """
 
-  report = game.reply_to("keep")
+  report = game.enter("keep")
   expect report.contains("""
     The owl
       8:00 Osip sold it to Marta for 131 + 60%.
@@ -369,56 +349,51 @@ test "a first holder who buys back is a later holder" {
 }
 
 test "a dealer who has paid for a promise stands by its bid" {
-  var game = Game(8)
-  game.play_through("accept fen, sell 1 fen 38")
-  expect game.reply_to("pass").starts_with("Sold to Marta for 135 + 60%!")
-  expect game.reply_to("why").contains("""
+  var game = game_after("accept fen, sell 1 fen 38", seed: 8)
+  expect game.enter("pass").starts_with("Sold to Marta for 135 + 60%!")
+  expect game.enter("why").contains("""
       Marta  135 + 60%   135       0         57       0       12      180  <- chosen
       Fen     37 + 70%    37       0        135       0       27      145
     """)
 }
 
 test "a dealer with nothing new to offer doesn't counter, and its bid can still be accepted" {
-  var game = Game(16)
-  game.play_through("pass, buy 1 70, pass, sell 1 fen 38")
-  expect game.reply_to("ask fen 37 100") == "Fen: \"No. You've had my last word.\""
-  expect game.reply_to("accept fen").starts_with("""
+  var game = game_after("pass, buy 1 70, pass, sell 1 fen 38", seed: 16)
+  expect game.enter("ask fen 37 100") == "Fen: \"No. You've had my last word.\""
+  expect game.enter("accept fen").starts_with("""
     Sold to Fen for 37 + 70%!
       You got 37 and kept it all.
     """)
 }
 
 test "a dealer whom a deal has made poorer raises its share, and can win" {
-  var game = Game(59)
-  game.play_through("pass, accept marta, sell 2 fen 103")
-  expect game.reply_to("pass").starts_with("""
+  var game = game_after("pass, accept marta, sell 2 fen 103", seed: 59)
+  expect game.enter("pass").starts_with("""
     Osip raises to 105 + 70%.
     Fen raises to 111 + 70%.
     Sold to Fen for 111 + 70%!
     """)
-  expect game.reply_to("why").contains("""
+  expect game.enter("why").contains("""
       Osip  105 + 70%   105       0         52       0       16      141
       Fen   111 + 70%   111       0         48       0       15      144  <- chosen
     """)
 }
 
 test "a dealer whom a deal has made poorer counters with a bigger share" {
-  var game = Game(25)
-  game.play_through("pass, buy 1 35, pass, sell 1 marta 9")
-  expect game.reply_to("ask marta 80 100") == "Marta: \"Too steep. I could go to 80 + 40%.\""
-  expect game.reply_to("accept marta").starts_with("Sold to Marta for 80 + 40%!")
+  var game = game_after("pass, buy 1 35, pass, sell 1 marta 9", seed: 25)
+  expect game.enter("ask marta 80 100") == "Marta: \"Too steep. I could go to 80 + 40%.\""
+  expect game.enter("accept marta").starts_with("Sold to Marta for 80 + 40%!")
 }
 
 test "a dealer whom a deal has made poorer answers the player's bid with a bigger share" {
-  var game = Game(1)
-  game.play_through("accept fen, sell 1 marta 15")
-  expect game.reply_to("bid 200 30").starts_with("""
+  var game = game_after("accept fen, sell 1 marta 15")
+  expect game.enter("bid 200 30").starts_with("""
     You bid 200 + 30%.
     Marta raises to 135 + 70%.
     Osip raises to 82 + 30%.
     Sold to you for 200 + 30%!
     """)
-  expect game.reply_to("why").contains("""
+  expect game.enter("why").contains("""
       You    200 + 30%   200       0          0       0        0      200  <- chosen
       Marta  135 + 70%   135       0          0       0        0      135
       Osip    82 + 30%    82       0          0       0        0       82
@@ -426,24 +401,21 @@ test "a dealer whom a deal has made poorer answers the player's bid with a bigge
 }
 
 test "a lighter purse still limits a raise in cash, and the next lot starts afresh" {
-  var game = Game(1)
-  game.play_through("accept fen, sell 1 osip 79")
-  shown = game.reply_to("pass")
+  var game = game_after("accept fen, sell 1 osip 79")
+  shown = game.enter("pass")
   expect shown.starts_with("Osip raises to 49 + 70%.\nSold to Marta for 135 + 50%!")
   expect shown.contains("Osip bids 49 + 55%.")
 
   // Fen stood by 37 coins on lot 2, and now stakes half of the 37 that it has left.
-  game = Game(8)
-  game.play_through("accept fen, sell 1 fen 38")
-  expect game.reply_to("pass").contains("Fen bids 18 + 70%.")
+  game = game_after("accept fen, sell 1 fen 38", seed: 8)
+  expect game.enter("pass").contains("Fen bids 18 + 70%.")
 }
 
 test "a dealer whom a deal has made richer may offer more cash with a smaller share" {
-  var game = Game(154)
-  game.play_through("pass")
-  expect game.reply_to("pass").contains("Marta bids 106 + 35%.")
+  var game = game_after("pass", seed: 154)
+  expect game.enter("pass").contains("Marta bids 106 + 35%.")
   game.play_through("buy 2 48")
-  expect game.reply_to("pass").starts_with("""
+  expect game.enter("pass").starts_with("""
     Marta raises to 147 + 10%.
     Osip raises to 132 + 30%.
     Sold to Marta for 147 + 10%!
@@ -451,27 +423,26 @@ test "a dealer whom a deal has made richer may offer more cash with a smaller sh
 }
 
 test "a deal can't be weighed while its curio is on the block" {
-  var game = Game(1)
-  game.play_through("accept fen, sell 1 osip 79")
+  var game = game_after("accept fen, sell 1 osip 79")
   game.pass_lots(3)
-  expect game.reply_to("weigh buy 1 10") == "The vase is on the block. Wait until its lot closes."
+  expect game.enter("weigh buy 1 10") == "The vase is on the block. Wait until its lot closes."
 }
 
 const no_price = "There's no price on the table."
 
 test "deal takes a dealer's price once, and uses no offer" {
   var game = Game(1)
-  expect game.reply_to("deal") == no_price
+  expect game.enter("deal") == no_price
   game.play_through("accept osip, sell 1 fen 72")
-  expect game.reply_to("deal") == """
+  expect game.enter("deal") == """
     You sold promise 1 to Fen for 71.
       You got 71 and kept it all.
       Fen expects 230 for the vase, and values the deal at 1 against 0 for no deal.
     You have 2 offers left this hour.
     """
 
-  expect game.reply_to("deal") == no_price
-  expect game.reply_to("book") == """
+  expect game.enter("deal") == no_price
+  expect game.enter("book") == """
       #1 vase: Osip must give Fen 65% of anything over 105 (0 to 87 at noon).
     If nothing more is sold, you'll have 326 at noon.
     You have 2 offers left this hour.
@@ -479,10 +450,9 @@ test "deal takes a dealer's price once, and uses no offer" {
 }
 
 test "deal works with no offer left" {
-  var game = Game(1)
-  game.play_through("accept osip, sell 1 fen 90, sell 1 fen 80, sell 1 fen 72")
-  expect game.reply_to("sell 1 fen 71") == "The dealers have heard enough offers this hour."
-  expect game.reply_to("deal") == """
+  var game = game_after("accept osip, sell 1 fen 90, sell 1 fen 80, sell 1 fen 72")
+  expect game.enter("sell 1 fen 71") == "The dealers have heard enough offers this hour."
+  expect game.enter("deal") == """
     You sold promise 1 to Fen for 71.
       You got 71 and kept it all.
       Fen expects 230 for the vase, and values the deal at 1 against 0 for no deal.
@@ -491,20 +461,19 @@ test "deal works with no offer left" {
 }
 
 test "a price waits for a later lot, and no hint or counter for a curio replaces it" {
-  var game = Game(16)
-  game.play_through("pass, buy 1 0, weigh buy 1 70")
-  expect game.reply_to("bid 100 0").contains("Marta: \"Make it 105 + 0%")
+  var game = game_after("pass, buy 1 0, weigh buy 1 70", seed: 16)
+  expect game.enter("bid 100 0").contains("Marta: \"Make it 105 + 0%")
   game.play_through("pass")
-  expect game.reply_to("ask osip 49 95") == "Osip: \"Too steep. I could go to 48 + 30%.\""
+  expect game.enter("ask osip 49 95") == "Osip: \"Too steep. I could go to 48 + 30%.\""
   game.play_through("keep")
-  expect game.reply_to("deal") == """
+  expect game.enter("deal") == """
     Osip sold promise 1 to you for 70.
       Osip got 70 and kept it all.
       Osip expects 200 for the vase, and values the deal at 70 against 69 for no deal.
     You have 2 offers left this hour.
     """
 
-  expect game.reply_to("book") == """
+  expect game.enter("book") == """
       #1 vase: Fen must give you 70% of anything over 75 (45 at noon).
       #2 clock: Osip must give Marta 30% of anything over 101 (0 to 41 at noon).
     If nothing more is sold, you'll have 185 to 345 at noon.
@@ -513,38 +482,34 @@ test "a price waits for a later lot, and no hint or counter for a curio replaces
 }
 
 test "a newer price replaces the old one, and a refused line leaves it" {
-  var game = Game(16)
-  game.play_through("pass, buy 1 0, pass, buy 2 0")
-  expect game.reply_to("deal 2") == "I didn't follow that. Type help for the commands."
-  expect game.reply_to("sell 9 fen 5") == "There's no promise 9."
-  expect game.reply_to("DEAL") == """
+  var game = game_after("pass, buy 1 0, pass, buy 2 0", seed: 16)
+  expect game.enter("deal 2") == "I didn't follow that. Type help for the commands."
+  expect game.enter("sell 9 fen 5") == "There's no promise 9."
+  expect game.enter("DEAL") == """
     Marta sold promise 2 to you for 15.
       Marta got 15 and kept it all.
       Marta expects 170 for the clock, and values the deal at 15 against 14 for no deal.
     You have 1 offer left this hour.
     """
 
-  expect game.reply_to("deal") == no_price
+  expect game.enter("deal") == no_price
 }
 
 test "an offer that's declined or agreed to clears the price" {
-  var game = Game(16)
-  game.play_through("pass, pass, keep, bid 90 0")
-  expect game.reply_to("buy 2 0").starts_with("Marta: \"Make it 15.\"")
-  expect game.reply_to("buy 1 0").starts_with("Osip: \"No deal.\"")
-  expect game.reply_to("deal") == no_price
+  var game = game_after("pass, pass, keep, bid 90 0", seed: 16)
+  expect game.enter("buy 2 0").starts_with("Marta: \"Make it 15.\"")
+  expect game.enter("buy 1 0").starts_with("Osip: \"No deal.\"")
+  expect game.enter("deal") == no_price
 
-  game = Game(1)
-  game.play_through("accept osip, sell 1 fen 72, pass")
-  expect game.reply_to("sell 1 marta 15").starts_with("You sold promise 1 to Marta for 15.")
-  expect game.reply_to("deal") == no_price
+  game = game_after("accept osip, sell 1 fen 72, pass")
+  expect game.enter("sell 1 marta 15").starts_with("You sold promise 1 to Marta for 15.")
+  expect game.enter("deal") == no_price
 }
 
 test "a price that's taken with deal goes down the chain" {
-  var game = Game(1)
-  game.play_through("accept osip, pass, pass, bid 120 50, pass, pass, pass, accept fen")
+  var game = game_after("accept osip, pass, pass, bid 120 50, pass, pass, pass, accept fen")
   game.play_through("sell 8 osip 42")
-  expect game.reply_to("deal") == """
+  expect game.enter("deal") == """
     You sold promise 8 to Osip for 19.
       You got 19, paid Osip 8 (50% of 16 profit) and kept 11.
       Osip got 8 and kept it all.
@@ -554,16 +519,15 @@ test "a price that's taken with deal goes down the chain" {
 }
 
 test "deal can end a promise, and the report shows it" {
-  var game = Game(1)
-  game.play_through("accept osip, bid 140 50, buy 2 0")
-  expect game.reply_to("deal") == """
+  var game = game_after("accept osip, bid 140 50, buy 2 0")
+  expect game.enter("deal") == """
     Fen sold promise 2 to you for 1, which ends it.
       Fen got 1 and kept it all.
       Fen expects 80 for the clock, and values the deal at 1 against 0 for no deal.
     You have 2 offers left this hour.
     """
 
-  report = game.reply_to("noon")
+  report = game.enter("noon")
   expect report.contains("""
     The clock
       8:00 Fen sold it to you for 140 + 50%.
@@ -580,28 +544,27 @@ test "deal can end a promise, and the report shows it" {
       You        150       141     325           41             0        375
       Osip       150       404     524           89            52        307
     """)
-  expect game.reply_to("deal") == "The trading is over."
+  expect game.enter("deal") == "The trading is over."
 }
 
 const no_buying_back = "You can't buy promise 5 back, since you promised a share of it."
 
 test "a promise can't be bought back by a player who promised a share of it" {
-  var game = Game(185)
-  game.play_through("bid 0 100, pass, pass, pass, ask fen 0 80, sell 5 marta 0")
-  expect game.reply_to("weigh buy 5 0") == no_buying_back
-  expect game.reply_to("buy 5 0") == no_buying_back
-  expect game.reply_to("deal") == no_price
+  var game = game_after("bid 0 100, pass, pass, pass, ask fen 0 80, sell 5 marta 0", seed: 185)
+  expect game.enter("weigh buy 5 0") == no_buying_back
+  expect game.enter("buy 5 0") == no_buying_back
+  expect game.enter("deal") == no_price
 
   // Ending the older promise makes no difference.
-  expect game.reply_to("buy 1 1") == """
+  expect game.enter("buy 1 1") == """
     Fen sold promise 1 to you for 1, which ends it.
       Fen got 1 and kept it all.
       Fen expects 130 for the vase, and values the deal at 24 against 23 for no deal.
     You have 1 offer left this hour.
     """
 
-  expect game.reply_to("buy 5 62") == no_buying_back
-  expect game.reply_to("book") == """
+  expect game.enter("buy 5 62") == no_buying_back
+  expect game.enter("book") == """
       #3 owl: Marta must give Osip 55% of anything over 135 (0 to 41 at noon).
       #4 globe: Osip must give Marta 30% of anything over 84 (0 at noon).
       #5 vase: Fen must give Marta 80% of anything more (88 to 184 at noon).
@@ -612,27 +575,26 @@ test "a promise can't be bought back by a player who promised a share of it" {
 
 test "buying back is refused after a promise that's yours, and before a curio on the block" {
   command = each("buy 5 999", "weigh buy 5 999")
-  var game = Game(185)
-  game.play_through("bid 0 100, pass, pass, pass, ask fen 0 80")
-  expect game.reply_to(command) == "Promise 5 is yours already."
+  var game = game_after("bid 0 100, pass, pass, pass, ask fen 0 80", seed: 185)
+  expect game.enter(command) == "Promise 5 is yours already."
 
   game.play_through("sell 5 marta 10, pass, pass, pass")
-  expect game.reply_to("buy 1 0") == "The vase is on the block. Wait until its lot closes."
-  expect game.reply_to(command) == no_buying_back
+  expect game.enter("buy 1 0") == "The vase is on the block. Wait until its lot closes."
+  expect game.enter(command) == no_buying_back
 }
 
 test "a promise can be bought back by a player who had bid 0%" {
-  var game = Game(849)
-  game.play_through("accept fen, bid 94, pass, pass, pass, accept marta, sell 6 fen 0")
-  expect game.reply_to("buy 6 0") == "Fen: \"Make it 82.\"\nYou have 1 offer left this hour."
-  expect game.reply_to("deal") == """
+  var game =
+    game_after("accept fen, bid 94, pass, pass, pass, accept marta, sell 6 fen 0", seed: 849)
+  expect game.enter("buy 6 0") == "Fen: \"Make it 82.\"\nYou have 1 offer left this hour."
+  expect game.enter("deal") == """
     Fen sold promise 6 to you for 82.
       Fen got 82 and kept it all.
       Fen expects 180 for the clock, and values the deal at 82 against 81 for no deal.
     You have 1 offer left this hour.
     """
 
-  expect game.reply_to("book") == """
+  expect game.enter("book") == """
       #1 vase: Fen must give you 50% of anything more (3 to 33 at noon).
       #2 clock: You must give Osip 0% of anything over 81 (0 at noon).
       #3 owl: Osip must give Marta 30% of anything over 118 (0 to 30 at noon).
@@ -645,18 +607,17 @@ test "a promise can be bought back by a player who had bid 0%" {
 }
 
 test "answering a price with the number buys nothing, and leaves the price to be taken" {
-  var game = Game(849)
-  game.play_through("accept fen")
-  expect game.reply_to("sell 1 osip 150").starts_with("Osip: \"Make it 94.\"")
-  expect game.reply_to("94") == "To bid, type bid CASH SHARE. To take a dealer's price, type deal."
-  expect game.reply_to("deal") == """
+  var game = game_after("accept fen", seed: 849)
+  expect game.enter("sell 1 osip 150").starts_with("Osip: \"Make it 94.\"")
+  expect game.enter("94") == "To bid, type bid CASH SHARE. To take a dealer's price, type deal."
+  expect game.enter("deal") == """
     You sold promise 1 to Osip for 94.
       You got 94 and kept it all.
       Osip expects 240 for the vase, and values the deal at 1 against 0 for no deal.
     You have 2 offers left this hour.
     """
 
-  expect game.reply_to(each("94 0", "bid 94")).starts_with("""
+  expect game.enter(each("94 0", "bid 94")).starts_with("""
     You bid 94 + 0%.
     Fen raises to 74 + 70%.
     Marta raises to 74 + 10%.
@@ -665,12 +626,11 @@ test "answering a price with the number buys nothing, and leaves the price to be
 }
 
 test "a resale of the curio clears the price, and says nothing of it" {
-  var game = Game(16), unpriced = Game(16)
-  game.play_through("pass, buy 1 0, pass, pass, pass")
-  unpriced.pass_lots(4)
-  expect game.reply_to("pass") == unpriced.reply_to("pass")
-  expect game.reply_to("deal") == no_price
-  expect game.reply_to("book") == """
+  var game = game_after("pass, buy 1 0, pass, pass, pass", seed: 16)
+  var unpriced = game_after("pass, pass, pass, pass", seed: 16)
+  expect game.enter("pass") == unpriced.enter("pass")
+  expect game.enter("deal") == no_price
+  expect game.enter("book") == """
       #1 vase: Fen must give Osip 70% of anything more (0 at noon).
       #2 clock: Osip must give Marta 30% of anything over 101 (2 to 38 at noon).
       #5 vase: Marta must give Fen 10% of anything over 186 (0 at noon).
@@ -686,19 +646,17 @@ test "the player's own purchase or sale of the curio clears the price" {
     (758, owning, "accept marta"),
     (758, owning, "ask marta 87 10"),
   )
-  var game = Game(u64(seed))
-  game.play_through(before)
-  expect game.reply_to("deal").ends_with("is on the block. Wait until its lot closes.")
-  expect game.reply_to(line).contains("Sold to ")
-  expect game.reply_to("deal") == no_price
+  var game = game_after(before, u64(seed))
+  expect game.enter("deal").ends_with("is on the block. Wait until its lot closes.")
+  expect game.enter(line).contains("Sold to ")
+  expect game.enter("deal") == no_price
 }
 
 test "a price outlasts other curios' sales, a new hour and a lot with no sale" {
-  var game = Game(113)
-  game.play_through("pass, buy 1 0, pass, pass, pass")
-  expect game.reply_to("deal") == "The vase is on the block. Wait until its lot closes."
-  expect game.reply_to("pass").contains("No sale. Fen kept the vase.")
-  expect game.reply_to("deal") == """
+  var game = game_after("pass, buy 1 0, pass, pass, pass", seed: 113)
+  expect game.enter("deal") == "The vase is on the block. Wait until its lot closes."
+  expect game.enter("pass").contains("No sale. Fen kept the vase.")
+  expect game.enter("deal") == """
     Marta sold promise 1 to you for 81.
       Marta got 81 and kept it all.
       Marta expects 150 for the vase, and values the deal at 81 against 36 for no deal.
@@ -707,17 +665,16 @@ test "a price outlasts other curios' sales, a new hour and a lot with no sale" {
 }
 
 test "a new hour's guess can put a dealer off its price" {
-  var game = Game(758)
-  game.play_through("accept fen, pass, bid 122 100, buy 3 0, pass")
-  expect game.reply_to("deal") == "Osip won't agree to 1 now."
+  var game = game_after("accept fen, pass, bid 122 100, buy 3 0, pass", seed: 758)
+  expect game.enter("deal") == "Osip won't agree to 1 now."
 }
 
 test "terms below a dealer's own bid are refused, and the same terms are agreed to" {
   var game = Game(1)
-  expect game.reply_to("ask marta 135") == "Marta has already bid 135 + 10%."
-  expect game.reply_to("ask marta 134 10") == "Marta has already bid 135 + 10%."
-  expect game.reply_to("ask fen 75 69") == "Fen has already bid 75 + 70%."
-  expect game.reply_to("ask marta 135 10").starts_with("""
+  expect game.enter("ask marta 135") == "Marta has already bid 135 + 10%."
+  expect game.enter("ask marta 134 10") == "Marta has already bid 135 + 10%."
+  expect game.enter("ask fen 75 69") == "Fen has already bid 75 + 70%."
+  expect game.enter("ask marta 135 10").starts_with("""
     Marta: "You drive a hard bargain. Done."
     Sold to Marta for 135 + 10%!
       You got 135 and kept it all.
@@ -725,11 +682,10 @@ test "terms below a dealer's own bid are refused, and the same terms are agreed 
 }
 
 test "terms are compared with a dealer's counter, and may have less cash for a bigger share" {
-  var game = Game(146)
-  game.play_through("pass, pass, pass, buy 2 100")
-  expect game.reply_to("ask marta 101 50") == "Marta: \"Too steep. I could go to 57 + 10%.\""
-  expect game.reply_to("ask marta 57") == "Marta has already bid 57 + 10%."
-  expect game.reply_to("ask marta 11 50").starts_with("""
+  var game = game_after("pass, pass, pass, buy 2 100", seed: 146)
+  expect game.enter("ask marta 101 50") == "Marta: \"Too steep. I could go to 57 + 10%.\""
+  expect game.enter("ask marta 57") == "Marta has already bid 57 + 10%."
+  expect game.enter("ask marta 11 50").starts_with("""
     Marta: "You drive a hard bargain. Done."
     Sold to Marta for 11 + 50%!
       You got 11 and kept it all.
