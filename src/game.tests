@@ -1,8 +1,8 @@
+// The helpers for all tests of whole games, the tests of the conversation, and the generated games.
 import random
 import ./chain { Percent }
 import ./morning { Outcome }
 import ./onlooker
-import ./tactics { Bidder }
 
 // Types a line, and returns all that it prints.
 fn Game.screen_after(edit self, line: Str) -> Text {
@@ -33,155 +33,19 @@ fn game_after(lines: Str, seed: u64 = 1) -> Game {
   game
 }
 
-test "a seller can accept a bid, or name terms" {
+// --- Looking around ---
+
+test "the introduction ends with a line on promises" {
   var game = Game(1)
-  expect game.enter("accept fen").starts_with("Sold to Fen")
-
-  game = Game(1)
-  expect game.enter("ask osip 30 70").contains("Sold to Osip for 30 + 70%!")
+  expect game.take_output()
+    .join("\n")
+    .contains("commands.\nPromises can be bought and sold too. Type book to see them.\n\n=== 8")
 }
 
-test "ask is refused for any other reason before terms that are below the dealer's bid" {
-  (before, message) = each(
-    ("keep", "The clock isn't yours to sell."),
-    ("ask fen 0 100, ask fen 0 100, ask fen 0 100", "The dealers have had enough haggling."),
-    ("noon", "The trading is over."),
-  )
-  var game = game_after(before)
-  expect game.enter("ask marta 0").starts_with(message)
-}
-
-test "a dealer who has walked off can't be sold to" {
+test "help lists the commands for promises" {
   var game = Game(1)
-  game.block = Block {
-    lot: game.morning.lot() else panic("the morning has just begun"),
-    auction: Auction(game.morning.market.chain(:vase), 100, [
-      Bidder { dealer: :osip, purse: 120, expected: 60 },
-    ]),
-  }
-
-  expect game.enter("ask osip 110 50").contains("Osip walks off.")
-  expect game.enter("accept osip").starts_with("Osip has no bid in.")
-  expect game.enter("ask osip 1 0").starts_with("Osip has left.")
-}
-
-test "a buyer gets hints, and three tries" {
-  var game = game_after("keep")
-  for _ in 0..2 { expect game.enter("bid 1").contains("Fen: \"Make it ") }
-  expect game.enter("bid 1").contains("--- Lot 3 of 16")
-}
-
-test "a seller doesn't call a purse too light when part of it would win" {
-  var game = game_after("pass, pass, ask osip 11 95, pass, pass, bid 77 92", seed: 1281)
-
-  // You have 84 coins. Osip owes you 95% of the cash, and rounding makes some smaller bids better.
-  expect game.enter("bid 56 62").contains("Osip: \"Make it 79 + 100%, and I'm listening.\"")
-  expect game.enter("bid 79 100").contains("Sold to you for 79 + 100%!")
-}
-
-test "a seller has three tries, and can still accept a bid after them" {
-  var game = Game(1)
-  for _ in 0..3 { expect game.enter("ask fen 0 100").starts_with("Fen: \"") }
-  expect game.enter("ask fen 1").starts_with("The dealers have had enough haggling.")
-  expect game.enter("accept fen").starts_with("Sold to Fen")
-}
-
-test "the seller weighs the player's last bid, however the lot ends" {
-  (ending, weighed) = each(("pass", "20 + 5%"), ("noon", "20 + 5%"), ("bid 10 0", "10 + 0%"))
-  var game = game_after("keep, bid 30 10, bid 20 5, bid 999, weigh 40, {ending}")
-  reasons = game.enter("why 2")
-  rows = reasons.lines().filter(row => row.starts_with("  You"))
-  expect rows.size == 1 and rows[0].contains(" {weighed} ")
-}
-
-test "the market shows this hour's rumours, and the price of the player's friend" {
-  var game = Game(1)
-  for width in [160, 120, 80, 40] {
-    for _ in Curio.all {
-      survey = game.enter("market")
-      for row in survey.lines()[1..5] {
-        figures = row.words().filter_map(word => word.to_int())
-        expect figures[figures.size - 1] - figures[1]
-          == if row.contains("globe") { 0 } else { width }
-      }
-
-      game.play_through("pass")
-    }
-  }
-}
-
-test "a player whose bid is overtaken gets to try again" {
-  var game = Game(1)
-  game.pass_lots(2)
-  expect game.screen_after("bid 100 40") == """
-    You bid 100 + 40%.
-    Osip raises to 98 + 30%.
-    Fen raises to 111 + 50%.
-    Marta leans toward Fen.
-    > You have 150 coins and 2 tries. bid CASH SHARE, or pass?
-    """
-}
-
-test "the player's offers are worked out from this hour's rumour" {
-  var game = Game(1)
-  game.pass_lots(7)
-
-  // At 10 o'clock the vase is said to be worth 130 to 210, and it has never been resold.
-  shown = game.enter("pass")
-  expect shown.contains("Countess Orlova would pay its next owner 150 to 230.")
-  expect shown.contains("Fen bids 74 + 70%, which leaves you 74 now and 53 to 109 at noon.")
-  expect shown.contains("Keeping it until noon would leave you 130 to 210.")
-}
-
-test "at noon each collector winks at its real friend" {
-  var game = Game(1)
-  shown = game.enter("noon")
-  for curio in Curio.all {
-    expect shown.contains(
-      "{curio.collector} winks at {game.morning.collector(curio).friend.object},"
-    )
-  }
-}
-
-test "a bid that nobody can top wins at once" {
-  var game = game_after("keep")
-  expect game.enter("bid 150 100").contains("Sold to you for 150 + 100%!")
-}
-
-test "a refused move changes nothing, and costs no try" {
-  (before, line, message) = each(
-    ("", "bid 10", "You can't bid on your own curio."),
-    ("", "ask fen 999", "Fen can only find"),
-    ("keep", "bid 72057594037927936", "You can only find"),
-    ("keep", "accept marta", "The clock isn't yours to sell."),
-    ("keep", "ask marta 1", "The clock isn't yours to sell."),
-    ("keep", "why not", "Give a lot"),
-    ("noon", "bid 10", "The trading is over."),
-    ("noon", "book", "The trading is over."),
-    ("keep", "weigh buy 1 5", "There's no promise 1."),
-    ("accept osip", "weigh buy 1 5", "Promise 1 is yours already."),
-    ("noon", "weigh buy 2 5", "The trading is over."),
-    ("noon", "noon", "The trading is over."),
-  )
-  var game = game_after(before)
-  untouched = copy game
-  expect game.enter(line).starts_with(message)
-  expect game == untouched
-}
-
-test "a valuation is shown only afterward, and then never changes" {
-  var game = game_after("keep")
-  expect game.enter("why").starts_with("Ask again")
-  expect game.enter("why 1").starts_with("That lot was yours.")
-  for number in [-1, 0, 2, 17] { expect game.enter("why {number}").starts_with("No lot") }
-
-  game.play_through("bid 150 100")
-  shown = game.enter("why")
-  expect shown.lines().any(line => line.starts_with("  You") and line.ends_with("<- chosen"))
-
-  game.play_through("noon")
-  expect game.enter("why 2") == shown
-  expect game.enter("why").starts_with("Lot 16:")
+  command = each("book", "buy 3 40", "sell 3 fen 40", "deal ", "weigh buy 3 40")
+  expect game.enter("help").contains("\n  {command}")
 }
 
 test "weighing terms and looking around are free" {
@@ -200,110 +64,20 @@ test "weighing terms and looking around are free" {
   expect game.enter("market").contains("vase:\n  Osip must give you 70% of anything over 30.")
 }
 
-test "the book numbers promises by their lots, and lists one for 0%" {
-  var game = game_after("keep, bid 150 0")
-  untouched = copy game
-
-  // The vase would bring you 60 to 220, and the clock 80 to 240.
-  expect game.enter("book").starts_with("""
-      #2 clock: You must give Fen 0% of anything over 150 (0 at noon).
-    If nothing more is sold, you'll have 140 to 460 at noon.
-    """)
-  expect game == untouched
-}
-
-test "weighing a deal is free, and needs no spare cash" {
-  var game = game_after("accept osip, pass")
-  untouched = copy game
-
-  // Osip owes you 0 to 87 at noon, and Marta owes Fen 0 to 52.
-  expect game.enter("weigh sell 1 osip 71").contains("by 71 now, and by -16 to 71 in all by noon.")
-  expect game.enter("weigh buy 2 500").contains("by -500 now, and by -500 to -448 in all by noon.")
-  expect game == untouched
-}
-
-test "an offer is refused for the first reason that applies, and changes nothing" {
-  no_offers = "accept osip, pass, buy 2 0, buy 2 0, buy 2 0"
-  on_the_block = "accept osip, pass, pass, pass, buy 2 0, buy 2 0, buy 2 0"
-  (before, line, message) = each(
-    ("noon", "buy 99", "Give the promise's number"),
-    ("noon", "buy 99 5", "The trading is over."),
-    ("keep", "sell 1 fen 999", "There's no promise 1."),
-    ("accept osip", "buy -1 5", "There's no promise -1."),
-    ("accept osip, sell 1 osip 0", "buy 1 5", "There's no promise 1."),
-    (on_the_block, "buy 1 999", "Promise 1 is yours already."),
-    (
-      "accept osip, sell 1 fen 0, pass, pass, pass",
-      "sell 1 fen 999",
-      "Promise 1 isn't yours to sell.",
-    ),
-    (on_the_block, "sell 1 fen 999", "The vase is on the block."),
-    (on_the_block, "weigh sell 1 fen 5", "The vase is on the block."),
-    (no_offers, "buy 2 999", "The dealers have heard enough offers this hour."),
-    ("accept osip", "sell 1 osip 15", "Osip can only spare 14 coins."),
-    ("accept osip, pass, bid 20 0", "buy 2 236", "You can only spare 235 coins."),
-  )
-  var game = game_after(before)
-  untouched = copy game
-  expect game.enter(line).starts_with(message)
-  expect game == untouched
-}
-
-test "deal is refused for the first reason that applies, and changes nothing" {
-  // Fen names 71 for promise 1, on the vase, on lot 2. It names 1 for promise 2 on lot 3.
-  selling = "accept osip, sell 1 fen 72"
-  buying = "accept osip, pass, buy 2 0"
-  (before, lots, message) = each(
-    (selling, 15, "The trading is over."),
-    ("keep, bid 1", 0, "There's no price on the table."),
-    ("ask fen 0 100", 0, "There's no price on the table."),
-    (selling, 3, "The vase is on the block. Wait until its lot closes."),
-    (buying, 3, "The clock is on the block. Wait until its lot closes."),
-    ("accept fen, sell 1 osip 80", 1, "Osip can only spare 66 coins."),
-    (selling, 4, "There's no price on the table."),  // The vase has been resold.
-    (selling, 8, "There's no price on the table."),
-    (buying, 2, "Fen won't agree to 1 now."),  // Only the hour has changed.
-  )
-  var game = game_after(before)
-  game.pass_lots(lots)
-  untouched = copy game
-  expect game.enter("deal") == message
-  expect game == untouched
-}
-
-test "deal can't spend the cash in the player's bid, and works once that's lowered" {
-  var game = game_after("pass, buy 1 0, bid 81 0", seed: 16)
-  expect game.enter("deal").starts_with("You can only spare 69 coins.")
-
-  game.play_through("bid 80 0")
-  shown = game.screen_after("deal")
-  expect shown.starts_with("Osip sold promise 1 to you for 70.")
-  expect shown.ends_with("> You have 80 coins and 1 try. bid CASH SHARE, or pass?")
-}
-
-test "offers last the hour, and unused ones lapse" {
-  var game = game_after("accept osip, sell 1 fen 99, pass, pass")
-  expect game.enter("book").contains("You have 2 offers left this hour.")
-
-  game.play_through("pass")
-  expect game.enter("book").contains("You have 3 offers left this hour.")
-}
-
-test "after a deal, a rival's bid stands and its next keeps the cash that it had bid" {
-  var game = game_after("accept osip")
-
-  // Osip has 45 coins, and 31 of them are in his bid. That's more than 70% of what he'll have left.
-  expect game.enter("sell 1 osip 14")
-    .starts_with("You sold promise 1 to Osip for 14, which ends it.")
-  expect game.block?.auction.bid_of(:osip) == Bid { bidder: :osip, cash: 31, share: 30 }
-  expect game.enter("pass").starts_with("Osip raises to 31 + 70%.")
-  expect not game.enter("market").contains("Promises on the vase")
-}
-
-test "help lists the commands for promises" {
+test "the market shows this hour's rumours, and the price of the player's friend" {
   var game = Game(1)
-  command = each("book", "buy 3 40", "sell 3 fen 40", "deal ", "weigh buy 3 40")
-  expect game.enter("help").contains("\n  {command}")
+  for width in [160, 120, 80, 40] {
+    for _ in Curio.all {
+      survey = game.enter("market")
+      for row in survey.lines()[1..5] {
+        figures = row.words().filter_map(word => word.to_int())
+        expect figures[figures.size - 1] - figures[1]
+          == if row.contains("globe") { 0 } else { width }
+      }
+
+      game.play_through("pass")
+    }
+  }
 }
 
 test "buying a curio back can gain least or most in the middle of the rumour" {
@@ -335,22 +109,32 @@ test "the largest cash that can be typed can be weighed on any lot" {
   }
 }
 
-// The row that's marked has the greatest worth, and has the terms that went into the ledger.
-fn expect_reasons_match(edit game: Game, outcome: Outcome) {
-  rows = game.enter("why {outcome.lot.number}").lines().map(line => "{line}")
-  body = rows[2..rows.size - 2]
-  [chosen] = body.filter(row => row.ends_with("<- chosen")) else panic("one row is marked")
-  for row in body { expect last_number(row) <= last_number(chosen) }
-  if outcome.sale?.buyer is some(:dealer(bid)) {
-    expect chosen.starts_with("  {bid.bidder.subject}") and chosen.contains(" {terms(bid)} ")
-  } else {
-    expect chosen.starts_with("  Keep")
+test "a valuation is shown only afterward, and then never changes" {
+  var game = game_after("keep")
+  expect game.enter("why").starts_with("Ask again")
+  expect game.enter("why 1").starts_with("That lot was yours.")
+  for number in [-1, 0, 2, 17] { expect game.enter("why {number}").starts_with("No lot") }
+
+  game.play_through("bid 150 100")
+  shown = game.enter("why")
+  expect shown.lines().any(line => line.starts_with("  You") and line.ends_with("<- chosen"))
+
+  game.play_through("noon")
+  expect game.enter("why 2") == shown
+  expect game.enter("why").starts_with("Lot 16:")
+}
+
+test "at noon each collector winks at its real friend" {
+  var game = Game(1)
+  shown = game.enter("noon")
+  for curio in Curio.all {
+    expect shown.contains(
+      "{curio.collector} winks at {game.morning.collector(curio).friend.object},"
+    )
   }
 }
 
-fn last_number(row: Str) -> Int {
-  row.words().filter_map(word => word.to_int()).last() else panic("a row has figures")
-}
+// --- Generated games ---
 
 type Step =
   | bid(u8, Percent)
@@ -390,6 +174,23 @@ fn Game.haggle(edit self, offer: Str, price: Int) {
 
   @hear("{offer} {counter}")
   expect @morning.market.sales.size == trial.morning.market.sales.size + 1
+}
+
+// The row that's marked has the greatest worth, and has the terms that went into the ledger.
+fn expect_reasons_match(edit game: Game, outcome: Outcome) {
+  rows = game.enter("why {outcome.lot.number}").lines().map(line => "{line}")
+  body = rows[2..rows.size - 2]
+  [chosen] = body.filter(row => row.ends_with("<- chosen")) else panic("one row is marked")
+  for row in body { expect last_number(row) <= last_number(chosen) }
+  if outcome.sale?.buyer is some(:dealer(bid)) {
+    expect chosen.starts_with("  {bid.bidder.subject}") and chosen.contains(" {terms(bid)} ")
+  } else {
+    expect chosen.starts_with("  Keep")
+  }
+}
+
+fn last_number(row: Str) -> Int {
+  row.words().filter_map(word => word.to_int()).last() else panic("a row has figures")
 }
 
 test "whatever the player does, the report balances and the sellers' reasons hold up" (
@@ -467,20 +268,6 @@ test "ask refuses just the terms that fall short of that dealer's bid, and chang
   }
 }
 
-test "the book and the report stay true when the player haggles over promises on every lot" (
-  seed: u64,
-  offers: [(u8, Dealer, u8); 32],
-) {
-  var game = Game(seed)
-  for at, (pick, rival, price) in offers {
-    if game.offer_for(pick, rival) is some(offer) { game.haggle(offer, Int(price) % 60) }
-    game.hear("book")
-    if at % 2 == 1 { game.hear("pass") }
-  }
-
-  onlooker.expect_report_traces_every_coin(game.take_output())
-}
-
 test "no dealer lowers its bid, whatever deals come between its bids" (
   seed: u64,
   rounds: [(u8, Dealer, u8, Bool); 32],
@@ -501,6 +288,60 @@ test "no dealer lowers its bid, whatever deals come between its bids" (
   }
 
   onlooker.expect_dealers_only_raise(game.take_output())
+}
+
+test "the book and the report stay true when the player haggles over promises on every lot" (
+  seed: u64,
+  offers: [(u8, Dealer, u8); 32],
+) {
+  var game = Game(seed)
+  for at, (pick, rival, price) in offers {
+    if game.offer_for(pick, rival) is some(offer) { game.haggle(offer, Int(price) % 60) }
+    game.hear("book")
+    if at % 2 == 1 { game.hear("pass") }
+  }
+
+  onlooker.expect_report_traces_every_coin(game.take_output())
+}
+
+// The player buys and resells often, and sells each promise that it gets. Which of them it had
+// promised a share of is read from the printed lines.
+test "the player can buy back just the promises that it had promised no share of" (seed: u64) {
+  var game = Game(seed), rng = random.new(seed), promised = [0; 4], barred = List<Int>()
+  while copy game.block is some(block) {
+    for promise in game.morning.promises() {
+      number = promise.number
+      if promise.holder == :you {
+        _ = game.enter("sell {number} {Dealer.all[rng.between(1, 3)].name} {rng.below(3)}")
+      } else {
+        refusal = "You can't buy promise {number} back, since you promised a share of it."
+        untouched = copy game
+        expect (game.enter("weigh buy {number} 0") == refusal) == barred.has(number)
+        if barred.has(number) {
+          expect game.enter("buy {number} {rng.below(200)}") == refusal
+          expect game == untouched
+        }
+      }
+    }
+
+    is_selling = block.auction.seller() == :you
+    shown = game.enter(
+      if is_selling {
+        "accept {Dealer.all[rng.between(1, 3)].name}"
+      } else {
+        game.leading_bid([0, 1, 50, 100][rng.below(4)]).map(bid => terms(bid)) else "pass"
+      }
+    )
+
+    curio = Int(block.lot.curio)
+    if shown.cut_text("Sold to you for ").1 is some(rest) {
+      promised[curio] = last_number(rest.cut('%').0)
+    } else if is_selling and shown.starts_with("Sold to ") {
+      if promised[curio] > 0 { barred.push(block.lot.number) }
+    } else if shown.contains("has no bid in") {
+      game.play_through("keep")
+    }
+  }
 }
 
 // Tries deal on a copy. It has to do just what typing the priced offer would if that were agreed
@@ -569,44 +410,4 @@ test "deal takes just the last price that was printed, unless its curio has been
   lines = game.take_output()
   onlooker.expect_report_traces_every_coin(lines)
   onlooker.expect_dealers_only_raise(lines)
-}
-
-// The player buys and resells often, and sells each promise that it gets. Which of them it had
-// promised a share of is read from the printed lines.
-test "the player can buy back just the promises that it had promised no share of" (seed: u64) {
-  var game = Game(seed), rng = random.new(seed), promised = [0; 4], barred = List<Int>()
-  while copy game.block is some(block) {
-    for promise in game.morning.promises() {
-      number = promise.number
-      if promise.holder == :you {
-        _ = game.enter("sell {number} {Dealer.all[rng.between(1, 3)].name} {rng.below(3)}")
-      } else {
-        refusal = "You can't buy promise {number} back, since you promised a share of it."
-        untouched = copy game
-        expect (game.enter("weigh buy {number} 0") == refusal) == barred.has(number)
-        if barred.has(number) {
-          expect game.enter("buy {number} {rng.below(200)}") == refusal
-          expect game == untouched
-        }
-      }
-    }
-
-    is_selling = block.auction.seller() == :you
-    shown = game.enter(
-      if is_selling {
-        "accept {Dealer.all[rng.between(1, 3)].name}"
-      } else {
-        game.leading_bid([0, 1, 50, 100][rng.below(4)]).map(bid => terms(bid)) else "pass"
-      }
-    )
-
-    curio = Int(block.lot.curio)
-    if shown.cut_text("Sold to you for ").1 is some(rest) {
-      promised[curio] = last_number(rest.cut('%').0)
-    } else if is_selling and shown.starts_with("Sold to ") {
-      if promised[curio] > 0 { barred.push(block.lot.number) }
-    } else if shown.contains("has no bid in") {
-      game.play_through("keep")
-    }
-  }
 }

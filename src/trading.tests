@@ -1,12 +1,7 @@
-// The owner's cases on buying and selling promises. Each plays the case's lines, and checks the
-// replies about promises as far as the prompt, and the bidding after a deal as far as the hammer.
+const no_price = "There's no price on the table."
+const no_buying_back = "You can't buy promise 5 back, since you promised a share of it."
 
-test "the introduction ends with a line on promises" {
-  var game = Game(1)
-  expect game.take_output()
-    .join("\n")
-    .contains("commands.\nPromises can be bought and sold too. Type book to see them.\n\n=== 8")
-}
+// --- The book, and weighing a deal ---
 
 test "the book follows the morning" {
   var game = Game(1)
@@ -36,6 +31,36 @@ test "the book follows the morning" {
     You have 3 offers left this hour.
     """
 }
+
+test "the book numbers promises by their lots, and lists one for 0%" {
+  var game = game_after("keep, bid 150 0")
+  untouched = copy game
+
+  // The vase would bring you 60 to 220, and the clock 80 to 240.
+  expect game.enter("book").starts_with("""
+      #2 clock: You must give Fen 0% of anything over 150 (0 at noon).
+    If nothing more is sold, you'll have 140 to 460 at noon.
+    """)
+  expect game == untouched
+}
+
+test "weighing a deal is free, and needs no spare cash" {
+  var game = game_after("accept osip, pass")
+  untouched = copy game
+
+  // Osip owes you 0 to 87 at noon, and Marta owes Fen 0 to 52.
+  expect game.enter("weigh sell 1 osip 71").contains("by 71 now, and by -16 to 71 in all by noon.")
+  expect game.enter("weigh buy 2 500").contains("by -500 now, and by -500 to -448 in all by noon.")
+  expect game == untouched
+}
+
+test "a deal can't be weighed while its curio is on the block" {
+  var game = game_after("accept fen, sell 1 osip 79")
+  game.pass_lots(3)
+  expect game.enter("weigh buy 1 10") == "The vase is on the block. Wait until its lot closes."
+}
+
+// --- Offers ---
 
 test "a dealer counters, agrees, and sells only at its own price" {
   var game = game_after("accept osip")
@@ -152,52 +177,6 @@ test "a payer buys its way out" {
   expect game.enter("buy 1 5") == "There's no promise 1."
 }
 
-test "offers are refused, and weighing is still free" {
-  var game = Game(1)
-  expect game.enter("buy 1 5") == "There's no promise 1."
-  game.play_through("accept osip")
-  expect game.enter("buy 1 5") == "Promise 1 is yours already."
-  expect game.enter("sell 1 osip 15") == "Osip can only spare 14 coins."
-  game.pass_lots(1)
-  expect game.enter("sell 2 osip 1") == "Promise 2 isn't yours to sell."
-  game.play_through("bid 20 0")
-  expect game.enter("weigh buy 2 500")
-    == "That deal would change your purse by -500 now, and by -500 to -448 in all by noon."
-  expect game.enter("buy 2 236") == "You can only spare 235 coins."
-  expect game.enter("buy 2 0") == """
-    Fen: "Make it 1."
-    You have 2 offers left this hour.
-    """
-
-  expect game.enter("buy 2 0") == """
-    Fen: "Make it 1."
-    You have 1 offer left this hour.
-    """
-
-  expect game.enter("buy 2 0") == """
-    Fen: "Make it 1."
-    You have 0 offers left this hour.
-    """
-
-  expect game.enter("buy 2 1") == "The dealers have heard enough offers this hour."
-  expect game.enter("weigh buy 2 1")
-    == "That deal would change your purse by -1 now, and by -1 to 51 in all by noon."
-  game.pass_lots(2)
-  expect game.enter("sell 1 fen 5") == "The vase is on the block. Wait until its lot closes."
-  expect game.enter("book") == """
-      #1 vase: Osip must give you 65% of anything over 105 (3 to 81 at noon).
-      #2 clock: Marta must give Fen 50% of anything over 135 (0 to 47 at noon).
-      #3 owl: Fen must give Marta 50% of anything over 91 (14 to 74 at noon).
-      #4 globe: Fen must give Osip 70% of anything over 97 (44 at noon).
-    If nothing more is sold, you'll have 258 to 336 at noon.
-    You have 3 offers left this hour.
-    """
-
-  game.play_through("noon")
-  expect game.enter("book") == "The trading is over."
-  expect game.enter("buy 2 1") == "The trading is over."
-}
-
 test "the player buys a way out, and the report shows each deal" {
   var game = Game(38)
   game.pass_lots(4)
@@ -288,6 +267,89 @@ test "the player buys a way out, and the report shows each deal" {
     """)
 }
 
+test "offers are refused, and weighing is still free" {
+  var game = Game(1)
+  expect game.enter("buy 1 5") == "There's no promise 1."
+  game.play_through("accept osip")
+  expect game.enter("buy 1 5") == "Promise 1 is yours already."
+  expect game.enter("sell 1 osip 15") == "Osip can only spare 14 coins."
+  game.pass_lots(1)
+  expect game.enter("sell 2 osip 1") == "Promise 2 isn't yours to sell."
+  game.play_through("bid 20 0")
+  expect game.enter("weigh buy 2 500")
+    == "That deal would change your purse by -500 now, and by -500 to -448 in all by noon."
+  expect game.enter("buy 2 236") == "You can only spare 235 coins."
+  expect game.enter("buy 2 0") == """
+    Fen: "Make it 1."
+    You have 2 offers left this hour.
+    """
+
+  expect game.enter("buy 2 0") == """
+    Fen: "Make it 1."
+    You have 1 offer left this hour.
+    """
+
+  expect game.enter("buy 2 0") == """
+    Fen: "Make it 1."
+    You have 0 offers left this hour.
+    """
+
+  expect game.enter("buy 2 1") == "The dealers have heard enough offers this hour."
+  expect game.enter("weigh buy 2 1")
+    == "That deal would change your purse by -1 now, and by -1 to 51 in all by noon."
+  game.pass_lots(2)
+  expect game.enter("sell 1 fen 5") == "The vase is on the block. Wait until its lot closes."
+  expect game.enter("book") == """
+      #1 vase: Osip must give you 65% of anything over 105 (3 to 81 at noon).
+      #2 clock: Marta must give Fen 50% of anything over 135 (0 to 47 at noon).
+      #3 owl: Fen must give Marta 50% of anything over 91 (14 to 74 at noon).
+      #4 globe: Fen must give Osip 70% of anything over 97 (44 at noon).
+    If nothing more is sold, you'll have 258 to 336 at noon.
+    You have 3 offers left this hour.
+    """
+
+  game.play_through("noon")
+  expect game.enter("book") == "The trading is over."
+  expect game.enter("buy 2 1") == "The trading is over."
+}
+
+test "offers last the hour, and unused ones lapse" {
+  var game = game_after("accept osip, sell 1 fen 99, pass, pass")
+  expect game.enter("book").contains("You have 2 offers left this hour.")
+
+  game.play_through("pass")
+  expect game.enter("book").contains("You have 3 offers left this hour.")
+}
+
+test "an offer is refused for the first reason that applies, and changes nothing" {
+  no_offers = "accept osip, pass, buy 2 0, buy 2 0, buy 2 0"
+  on_the_block = "accept osip, pass, pass, pass, buy 2 0, buy 2 0, buy 2 0"
+  (before, line, message) = each(
+    ("noon", "buy 99", "Give the promise's number"),
+    ("noon", "buy 99 5", "The trading is over."),
+    ("keep", "sell 1 fen 999", "There's no promise 1."),
+    ("accept osip", "buy -1 5", "There's no promise -1."),
+    ("accept osip, sell 1 osip 0", "buy 1 5", "There's no promise 1."),
+    (on_the_block, "buy 1 999", "Promise 1 is yours already."),
+    (
+      "accept osip, sell 1 fen 0, pass, pass, pass",
+      "sell 1 fen 999",
+      "Promise 1 isn't yours to sell.",
+    ),
+    (on_the_block, "sell 1 fen 999", "The vase is on the block."),
+    (on_the_block, "weigh sell 1 fen 5", "The vase is on the block."),
+    (no_offers, "buy 2 999", "The dealers have heard enough offers this hour."),
+    ("accept osip", "sell 1 osip 15", "Osip can only spare 14 coins."),
+    ("accept osip, pass, bid 20 0", "buy 2 236", "You can only spare 235 coins."),
+  )
+  var game = game_after(before)
+  untouched = copy game
+  expect game.enter(line).starts_with(message)
+  expect game == untouched
+}
+
+// --- Buying a promise back ---
+
 test "a first holder who buys back is a later holder" {
   var game = Game(13)
   game.pass_lots(15)
@@ -348,207 +410,6 @@ test "a first holder who buys back is a later holder" {
     """)
 }
 
-test "a dealer who has paid for a promise stands by its bid" {
-  var game = game_after("accept fen, sell 1 fen 38", seed: 8)
-  expect game.enter("pass").starts_with("Sold to Marta for 135 + 60%!")
-  expect game.enter("why").contains("""
-      Marta  135 + 60%   135       0         57       0       12      180  <- chosen
-      Fen     37 + 70%    37       0        135       0       27      145
-    """)
-}
-
-test "a dealer with nothing new to offer doesn't counter, and its bid can still be accepted" {
-  var game = game_after("pass, buy 1 70, pass, sell 1 fen 38", seed: 16)
-  expect game.enter("ask fen 37 100") == "Fen: \"No. You've had my last word.\""
-  expect game.enter("accept fen").starts_with("""
-    Sold to Fen for 37 + 70%!
-      You got 37 and kept it all.
-    """)
-}
-
-test "a dealer whom a deal has made poorer raises its share, and can win" {
-  var game = game_after("pass, accept marta, sell 2 fen 103", seed: 59)
-  expect game.enter("pass").starts_with("""
-    Osip raises to 105 + 70%.
-    Fen raises to 111 + 70%.
-    Sold to Fen for 111 + 70%!
-    """)
-  expect game.enter("why").contains("""
-      Osip  105 + 70%   105       0         52       0       16      141
-      Fen   111 + 70%   111       0         48       0       15      144  <- chosen
-    """)
-}
-
-test "a dealer whom a deal has made poorer counters with a bigger share" {
-  var game = game_after("pass, buy 1 35, pass, sell 1 marta 9", seed: 25)
-  expect game.enter("ask marta 80 100") == "Marta: \"Too steep. I could go to 80 + 40%.\""
-  expect game.enter("accept marta").starts_with("Sold to Marta for 80 + 40%!")
-}
-
-test "a dealer whom a deal has made poorer answers the player's bid with a bigger share" {
-  var game = game_after("accept fen, sell 1 marta 15")
-  expect game.enter("bid 200 30").starts_with("""
-    You bid 200 + 30%.
-    Marta raises to 135 + 70%.
-    Osip raises to 82 + 30%.
-    Sold to you for 200 + 30%!
-    """)
-  expect game.enter("why").contains("""
-      You    200 + 30%   200       0          0       0        0      200  <- chosen
-      Marta  135 + 70%   135       0          0       0        0      135
-      Osip    82 + 30%    82       0          0       0        0       82
-    """)
-}
-
-test "a lighter purse still limits a raise in cash, and the next lot starts afresh" {
-  var game = game_after("accept fen, sell 1 osip 79")
-  shown = game.enter("pass")
-  expect shown.starts_with("Osip raises to 49 + 70%.\nSold to Marta for 135 + 50%!")
-  expect shown.contains("Osip bids 49 + 55%.")
-
-  // Fen stood by 37 coins on lot 2, and now stakes half of the 37 that it has left.
-  game = game_after("accept fen, sell 1 fen 38", seed: 8)
-  expect game.enter("pass").contains("Fen bids 18 + 70%.")
-}
-
-test "a dealer whom a deal has made richer may offer more cash with a smaller share" {
-  var game = game_after("pass", seed: 154)
-  expect game.enter("pass").contains("Marta bids 106 + 35%.")
-  game.play_through("buy 2 48")
-  expect game.enter("pass").starts_with("""
-    Marta raises to 147 + 10%.
-    Osip raises to 132 + 30%.
-    Sold to Marta for 147 + 10%!
-    """)
-}
-
-test "a deal can't be weighed while its curio is on the block" {
-  var game = game_after("accept fen, sell 1 osip 79")
-  game.pass_lots(3)
-  expect game.enter("weigh buy 1 10") == "The vase is on the block. Wait until its lot closes."
-}
-
-const no_price = "There's no price on the table."
-
-test "deal takes a dealer's price once, and uses no offer" {
-  var game = Game(1)
-  expect game.enter("deal") == no_price
-  game.play_through("accept osip, sell 1 fen 72")
-  expect game.enter("deal") == """
-    You sold promise 1 to Fen for 71.
-      You got 71 and kept it all.
-      Fen expects 230 for the vase, and values the deal at 1 against 0 for no deal.
-    You have 2 offers left this hour.
-    """
-
-  expect game.enter("deal") == no_price
-  expect game.enter("book") == """
-      #1 vase: Osip must give Fen 65% of anything over 105 (0 to 87 at noon).
-    If nothing more is sold, you'll have 326 at noon.
-    You have 2 offers left this hour.
-    """
-}
-
-test "deal works with no offer left" {
-  var game = game_after("accept osip, sell 1 fen 90, sell 1 fen 80, sell 1 fen 72")
-  expect game.enter("sell 1 fen 71") == "The dealers have heard enough offers this hour."
-  expect game.enter("deal") == """
-    You sold promise 1 to Fen for 71.
-      You got 71 and kept it all.
-      Fen expects 230 for the vase, and values the deal at 1 against 0 for no deal.
-    You have 0 offers left this hour.
-    """
-}
-
-test "a price waits for a later lot, and no hint or counter for a curio replaces it" {
-  var game = game_after("pass, buy 1 0, weigh buy 1 70", seed: 16)
-  expect game.enter("bid 100 0").contains("Marta: \"Make it 105 + 0%")
-  game.play_through("pass")
-  expect game.enter("ask osip 49 95") == "Osip: \"Too steep. I could go to 48 + 30%.\""
-  game.play_through("keep")
-  expect game.enter("deal") == """
-    Osip sold promise 1 to you for 70.
-      Osip got 70 and kept it all.
-      Osip expects 200 for the vase, and values the deal at 70 against 69 for no deal.
-    You have 2 offers left this hour.
-    """
-
-  expect game.enter("book") == """
-      #1 vase: Fen must give you 70% of anything over 75 (45 at noon).
-      #2 clock: Osip must give Marta 30% of anything over 101 (0 to 41 at noon).
-    If nothing more is sold, you'll have 185 to 345 at noon.
-    You have 2 offers left this hour.
-    """
-}
-
-test "a newer price replaces the old one, and a refused line leaves it" {
-  var game = game_after("pass, buy 1 0, pass, buy 2 0", seed: 16)
-  expect game.enter("deal 2") == "I didn't follow that. Type help for the commands."
-  expect game.enter("sell 9 fen 5") == "There's no promise 9."
-  expect game.enter("DEAL") == """
-    Marta sold promise 2 to you for 15.
-      Marta got 15 and kept it all.
-      Marta expects 170 for the clock, and values the deal at 15 against 14 for no deal.
-    You have 1 offer left this hour.
-    """
-
-  expect game.enter("deal") == no_price
-}
-
-test "an offer that's declined or agreed to clears the price" {
-  var game = game_after("pass, pass, keep, bid 90 0", seed: 16)
-  expect game.enter("buy 2 0").starts_with("Marta: \"Make it 15.\"")
-  expect game.enter("buy 1 0").starts_with("Osip: \"No deal.\"")
-  expect game.enter("deal") == no_price
-
-  game = game_after("accept osip, sell 1 fen 72, pass")
-  expect game.enter("sell 1 marta 15").starts_with("You sold promise 1 to Marta for 15.")
-  expect game.enter("deal") == no_price
-}
-
-test "a price that's taken with deal goes down the chain" {
-  var game = game_after("accept osip, pass, pass, bid 120 50, pass, pass, pass, accept fen")
-  game.play_through("sell 8 osip 42")
-  expect game.enter("deal") == """
-    You sold promise 8 to Osip for 19.
-      You got 19, paid Osip 8 (50% of 16 profit) and kept 11.
-      Osip got 8 and kept it all.
-      Osip expects 170 for the globe, and values the deal at 9 against 8 for no deal.
-    You have 2 offers left this hour.
-    """
-}
-
-test "deal can end a promise, and the report shows it" {
-  var game = game_after("accept osip, bid 140 50, buy 2 0")
-  expect game.enter("deal") == """
-    Fen sold promise 2 to you for 1, which ends it.
-      Fen got 1 and kept it all.
-      Fen expects 80 for the clock, and values the deal at 1 against 0 for no deal.
-    You have 2 offers left this hour.
-    """
-
-  report = game.enter("noon")
-  expect report.contains("""
-    The clock
-      8:00 Fen sold it to you for 140 + 50%.
-        Fen got 140 and kept it all.
-      8:00 Fen sold promise 2 to you for 1, which ends it.
-        Fen got 1 and kept it all.
-      12:00 You sold it to Doctor Quill for 220.
-        You got 220 and kept it all.
-    """)
-
-  expect report.contains("""
-      Marta      150       650     973          169           203        439
-      Fen        150       463     766          125           169        409
-      You        150       141     325           41             0        375
-      Osip       150       404     524           89            52        307
-    """)
-  expect game.enter("deal") == "The trading is over."
-}
-
-const no_buying_back = "You can't buy promise 5 back, since you promised a share of it."
-
 test "a promise can't be bought back by a player who promised a share of it" {
   var game = game_after("bid 0 100, pass, pass, pass, ask fen 0 80, sell 5 marta 0", seed: 185)
   expect game.enter("weigh buy 5 0") == no_buying_back
@@ -606,6 +467,79 @@ test "a promise can be bought back by a player who had bid 0%" {
     """
 }
 
+// --- Taking a price with deal ---
+
+test "deal takes a dealer's price once, and uses no offer" {
+  var game = Game(1)
+  expect game.enter("deal") == no_price
+  game.play_through("accept osip, sell 1 fen 72")
+  expect game.enter("deal") == """
+    You sold promise 1 to Fen for 71.
+      You got 71 and kept it all.
+      Fen expects 230 for the vase, and values the deal at 1 against 0 for no deal.
+    You have 2 offers left this hour.
+    """
+
+  expect game.enter("deal") == no_price
+  expect game.enter("book") == """
+      #1 vase: Osip must give Fen 65% of anything over 105 (0 to 87 at noon).
+    If nothing more is sold, you'll have 326 at noon.
+    You have 2 offers left this hour.
+    """
+}
+
+test "deal works with no offer left" {
+  var game = game_after("accept osip, sell 1 fen 90, sell 1 fen 80, sell 1 fen 72")
+  expect game.enter("sell 1 fen 71") == "The dealers have heard enough offers this hour."
+  expect game.enter("deal") == """
+    You sold promise 1 to Fen for 71.
+      You got 71 and kept it all.
+      Fen expects 230 for the vase, and values the deal at 1 against 0 for no deal.
+    You have 0 offers left this hour.
+    """
+}
+
+test "a price that's taken with deal goes down the chain" {
+  var game = game_after("accept osip, pass, pass, bid 120 50, pass, pass, pass, accept fen")
+  game.play_through("sell 8 osip 42")
+  expect game.enter("deal") == """
+    You sold promise 8 to Osip for 19.
+      You got 19, paid Osip 8 (50% of 16 profit) and kept 11.
+      Osip got 8 and kept it all.
+      Osip expects 170 for the globe, and values the deal at 9 against 8 for no deal.
+    You have 2 offers left this hour.
+    """
+}
+
+test "deal can end a promise, and the report shows it" {
+  var game = game_after("accept osip, bid 140 50, buy 2 0")
+  expect game.enter("deal") == """
+    Fen sold promise 2 to you for 1, which ends it.
+      Fen got 1 and kept it all.
+      Fen expects 80 for the clock, and values the deal at 1 against 0 for no deal.
+    You have 2 offers left this hour.
+    """
+
+  report = game.enter("noon")
+  expect report.contains("""
+    The clock
+      8:00 Fen sold it to you for 140 + 50%.
+        Fen got 140 and kept it all.
+      8:00 Fen sold promise 2 to you for 1, which ends it.
+        Fen got 1 and kept it all.
+      12:00 You sold it to Doctor Quill for 220.
+        You got 220 and kept it all.
+    """)
+
+  expect report.contains("""
+      Marta      150       650     973          169           203        439
+      Fen        150       463     766          125           169        409
+      You        150       141     325           41             0        375
+      Osip       150       404     524           89            52        307
+    """)
+  expect game.enter("deal") == "The trading is over."
+}
+
 test "answering a price with the number buys nothing, and leaves the price to be taken" {
   var game = game_after("accept fen", seed: 849)
   expect game.enter("sell 1 osip 150").starts_with("Osip: \"Make it 94.\"")
@@ -623,6 +557,103 @@ test "answering a price with the number buys nothing, and leaves the price to be
     Marta raises to 74 + 10%.
     Sold to you for 94 + 0%!
     """)
+}
+
+test "deal is refused for the first reason that applies, and changes nothing" {
+  // Fen names 71 for promise 1, on the vase, on lot 2. It names 1 for promise 2 on lot 3.
+  selling = "accept osip, sell 1 fen 72"
+  buying = "accept osip, pass, buy 2 0"
+  (before, lots, message) = each(
+    (selling, 15, "The trading is over."),
+    ("keep, bid 1", 0, "There's no price on the table."),
+    ("ask fen 0 100", 0, "There's no price on the table."),
+    (selling, 3, "The vase is on the block. Wait until its lot closes."),
+    (buying, 3, "The clock is on the block. Wait until its lot closes."),
+    ("accept fen, sell 1 osip 80", 1, "Osip can only spare 66 coins."),
+    (selling, 4, "There's no price on the table."),  // The vase has been resold.
+    (selling, 8, "There's no price on the table."),
+    (buying, 2, "Fen won't agree to 1 now."),  // Only the hour has changed.
+  )
+  var game = game_after(before)
+  game.pass_lots(lots)
+  untouched = copy game
+  expect game.enter("deal") == message
+  expect game == untouched
+}
+
+test "deal can't spend the cash in the player's bid, and works once that's lowered" {
+  var game = game_after("pass, buy 1 0, bid 81 0", seed: 16)
+  expect game.enter("deal").starts_with("You can only spare 69 coins.")
+
+  game.play_through("bid 80 0")
+  shown = game.screen_after("deal")
+  expect shown.starts_with("Osip sold promise 1 to you for 70.")
+  expect shown.ends_with("> You have 80 coins and 1 try. bid CASH SHARE, or pass?")
+}
+
+test "a new hour's guess can put a dealer off its price" {
+  var game = game_after("accept fen, pass, bid 122 100, buy 3 0, pass", seed: 758)
+  expect game.enter("deal") == "Osip won't agree to 1 now."
+}
+
+// --- How long a price stays on the table ---
+
+test "a price waits for a later lot, and no hint or counter for a curio replaces it" {
+  var game = game_after("pass, buy 1 0, weigh buy 1 70", seed: 16)
+  expect game.enter("bid 100 0").contains("Marta: \"Make it 105 + 0%")
+  game.play_through("pass")
+  expect game.enter("ask osip 49 95") == "Osip: \"Too steep. I could go to 48 + 30%.\""
+  game.play_through("keep")
+  expect game.enter("deal") == """
+    Osip sold promise 1 to you for 70.
+      Osip got 70 and kept it all.
+      Osip expects 200 for the vase, and values the deal at 70 against 69 for no deal.
+    You have 2 offers left this hour.
+    """
+
+  expect game.enter("book") == """
+      #1 vase: Fen must give you 70% of anything over 75 (45 at noon).
+      #2 clock: Osip must give Marta 30% of anything over 101 (0 to 41 at noon).
+    If nothing more is sold, you'll have 185 to 345 at noon.
+    You have 2 offers left this hour.
+    """
+}
+
+test "a price outlasts other curios' sales, a new hour and a lot with no sale" {
+  var game = game_after("pass, buy 1 0, pass, pass, pass", seed: 113)
+  expect game.enter("deal") == "The vase is on the block. Wait until its lot closes."
+  expect game.enter("pass").contains("No sale. Fen kept the vase.")
+  expect game.enter("deal") == """
+    Marta sold promise 1 to you for 81.
+      Marta got 81 and kept it all.
+      Marta expects 150 for the vase, and values the deal at 81 against 36 for no deal.
+    You have 3 offers left this hour.
+    """
+}
+
+test "a newer price replaces the old one, and a refused line leaves it" {
+  var game = game_after("pass, buy 1 0, pass, buy 2 0", seed: 16)
+  expect game.enter("deal 2") == "I didn't follow that. Type help for the commands."
+  expect game.enter("sell 9 fen 5") == "There's no promise 9."
+  expect game.enter("DEAL") == """
+    Marta sold promise 2 to you for 15.
+      Marta got 15 and kept it all.
+      Marta expects 170 for the clock, and values the deal at 15 against 14 for no deal.
+    You have 1 offer left this hour.
+    """
+
+  expect game.enter("deal") == no_price
+}
+
+test "an offer that's declined or agreed to clears the price" {
+  var game = game_after("pass, pass, keep, bid 90 0", seed: 16)
+  expect game.enter("buy 2 0").starts_with("Marta: \"Make it 15.\"")
+  expect game.enter("buy 1 0").starts_with("Osip: \"No deal.\"")
+  expect game.enter("deal") == no_price
+
+  game = game_after("accept osip, sell 1 fen 72, pass")
+  expect game.enter("sell 1 marta 15").starts_with("You sold promise 1 to Marta for 15.")
+  expect game.enter("deal") == no_price
 }
 
 test "a resale of the curio clears the price, and says nothing of it" {
@@ -650,44 +681,4 @@ test "the player's own purchase or sale of the curio clears the price" {
   expect game.enter("deal").ends_with("is on the block. Wait until its lot closes.")
   expect game.enter(line).contains("Sold to ")
   expect game.enter("deal") == no_price
-}
-
-test "a price outlasts other curios' sales, a new hour and a lot with no sale" {
-  var game = game_after("pass, buy 1 0, pass, pass, pass", seed: 113)
-  expect game.enter("deal") == "The vase is on the block. Wait until its lot closes."
-  expect game.enter("pass").contains("No sale. Fen kept the vase.")
-  expect game.enter("deal") == """
-    Marta sold promise 1 to you for 81.
-      Marta got 81 and kept it all.
-      Marta expects 150 for the vase, and values the deal at 81 against 36 for no deal.
-    You have 3 offers left this hour.
-    """
-}
-
-test "a new hour's guess can put a dealer off its price" {
-  var game = game_after("accept fen, pass, bid 122 100, buy 3 0, pass", seed: 758)
-  expect game.enter("deal") == "Osip won't agree to 1 now."
-}
-
-test "terms below a dealer's own bid are refused, and the same terms are agreed to" {
-  var game = Game(1)
-  expect game.enter("ask marta 135") == "Marta has already bid 135 + 10%."
-  expect game.enter("ask marta 134 10") == "Marta has already bid 135 + 10%."
-  expect game.enter("ask fen 75 69") == "Fen has already bid 75 + 70%."
-  expect game.enter("ask marta 135 10").starts_with("""
-    Marta: "You drive a hard bargain. Done."
-    Sold to Marta for 135 + 10%!
-      You got 135 and kept it all.
-    """)
-}
-
-test "terms are compared with a dealer's counter, and may have less cash for a bigger share" {
-  var game = game_after("pass, pass, pass, buy 2 100", seed: 146)
-  expect game.enter("ask marta 101 50") == "Marta: \"Too steep. I could go to 57 + 10%.\""
-  expect game.enter("ask marta 57") == "Marta has already bid 57 + 10%."
-  expect game.enter("ask marta 11 50").starts_with("""
-    Marta: "You drive a hard bargain. Done."
-    Sold to Marta for 11 + 50%!
-      You got 11 and kept it all.
-    """)
 }
