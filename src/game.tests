@@ -33,6 +33,12 @@ fn game_after(lines: Str, seed: u64 = 1) -> Game {
   game
 }
 
+fn expect_refusal(game: Game, line: Str, message: Str) {
+  var after = copy game
+  expect after.enter(line) == message
+  expect after == Game { ..game, output: [] }
+}
+
 // --- Looking around ---
 
 test "the introduction ends with a line on promises" {
@@ -315,11 +321,10 @@ test "the player can buy back just the promises that it had promised no share of
         _ = game.enter("sell {number} {Dealer.all[rng.between(1, 3)].name} {rng.below(3)}")
       } else {
         refusal = "You can't buy promise {number} back, since you promised a share of it."
-        untouched = copy game
         expect (game.enter("weigh buy {number} 0") == refusal) == barred.has(number)
         if barred.has(number) {
-          expect game.enter("buy {number} {rng.below(200)}") == refusal
-          expect game == untouched
+          expect_refusal(game, "weigh buy {number} 0", refusal)
+          expect_refusal(game, "buy {number} {rng.below(200)}", refusal)
         }
       }
     }

@@ -88,22 +88,15 @@ test "a dealer who has walked off can't be sold to" {
 test "a refused move changes nothing, and costs no try" {
   (before, line, message) = each(
     ("", "bid 10", "You can't bid on your own curio."),
-    ("", "ask fen 999", "Fen can only find"),
-    ("keep", "bid 72057594037927936", "You can only find"),
+    ("", "ask fen 999", "Fen can only find 150 coins. Try less cash and more share."),
+    ("keep", "bid 72057594037927936", "You can only find 150 coins. Try less cash and more share."),
     ("keep", "accept marta", "The clock isn't yours to sell."),
     ("keep", "ask marta 1", "The clock isn't yours to sell."),
-    ("keep", "why not", "Give a lot"),
+    ("keep", "why not", "Give a lot, as in why 3."),
     ("noon", "bid 10", "The trading is over."),
-    ("noon", "book", "The trading is over."),
-    ("keep", "weigh buy 1 5", "There's no promise 1."),
-    ("accept osip", "weigh buy 1 5", "Promise 1 is yours already."),
-    ("noon", "weigh buy 2 5", "The trading is over."),
     ("noon", "noon", "The trading is over."),
   )
-  var game = game_after(before)
-  untouched = copy game
-  expect game.enter(line).starts_with(message)
-  expect game == untouched
+  expect_refusal(game_after(before), line, message)
 }
 
 test "terms below a dealer's own bid are refused, and the same terms are agreed to" {
@@ -135,8 +128,7 @@ test "ask is refused for any other reason before terms that are below the dealer
     ("ask fen 0 100, ask fen 0 100, ask fen 0 100", "The dealers have had enough haggling."),
     ("noon", "The trading is over."),
   )
-  var game = game_after(before)
-  expect game.enter("ask marta 0").starts_with(message)
+  expect_refusal(game_after(before), "ask marta 0", message)
 }
 
 // --- How dealers bid once a deal has changed their purses ---

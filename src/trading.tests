@@ -1,5 +1,11 @@
+const too_late = "The trading is over."
+const vase_on_block = "The vase is on the block. Wait until its lot closes."
+const no_offers_left = "The dealers have heard enough offers this hour."
 const no_price = "There's no price on the table."
 const no_buying_back = "You can't buy promise 5 back, since you promised a share of it."
+
+// You hold promise 1, its vase is on the block, and the hour's offers are used up.
+const vase_up_again = "accept osip, pass, pass, pass, buy 2 0, buy 2 0, buy 2 0"
 
 // --- The book, and weighing a deal ---
 
@@ -44,20 +50,29 @@ test "the book numbers promises by their lots, and lists one for 0%" {
   expect game == untouched
 }
 
-test "weighing a deal is free, and needs no spare cash" {
-  var game = game_after("accept osip, pass")
+test "weighing a deal is free, and needs no spare cash or offer" {
+  var game = game_after("accept osip, pass, {each("", "bid 20 0, buy 2 0, buy 2 0, buy 2 0")}")
   untouched = copy game
 
   // Osip owes you 0 to 87 at noon, and Marta owes Fen 0 to 52.
   expect game.enter("weigh sell 1 osip 71").contains("by 71 now, and by -16 to 71 in all by noon.")
-  expect game.enter("weigh buy 2 500").contains("by -500 now, and by -500 to -448 in all by noon.")
+  expect game.enter("weigh buy 2 500")
+    == "That deal would change your purse by -500 now, and by -500 to -448 in all by noon."
+  expect game.enter("weigh buy 2 1")
+    == "That deal would change your purse by -1 now, and by -1 to 51 in all by noon."
   expect game == untouched
 }
 
-test "a deal can't be weighed while its curio is on the block" {
-  var game = game_after("accept fen, sell 1 osip 79")
-  game.pass_lots(3)
-  expect game.enter("weigh buy 1 10") == "The vase is on the block. Wait until its lot closes."
+test "book and weigh are refused where no promise could be traded, and change nothing" {
+  (before, line, message) = each(
+    ("noon", "book", too_late),
+    ("noon", "weigh buy 2 5", too_late),
+    ("keep", "weigh buy 1 5", "There's no promise 1."),
+    ("accept osip", "weigh buy 1 5", "Promise 1 is yours already."),
+    ("accept fen, sell 1 osip 79, pass, pass, pass", "weigh buy 1 10", vase_on_block),
+    (vase_up_again, "weigh sell 1 fen 5", vase_on_block),
+  )
+  expect_refusal(game_after(before), line, message)
 }
 
 // --- Offers ---
@@ -89,7 +104,7 @@ test "a dealer counters, agrees, and sells only at its own price" {
     You have 0 offers left this hour.
     """
 
-  expect game.enter("buy 1 200") == "The dealers have heard enough offers this hour."
+  expect game.enter("buy 1 200") == no_offers_left
   expect game.enter("book") == """
       #1 vase: Osip must give Fen 65% of anything over 105 (0 to 87 at noon).
     If nothing more is sold, you'll have 326 at noon.
@@ -267,38 +282,14 @@ test "the player buys a way out, and the report shows each deal" {
     """)
 }
 
-test "offers are refused, and weighing is still free" {
-  var game = Game(1)
-  expect game.enter("buy 1 5") == "There's no promise 1."
-  game.play_through("accept osip")
-  expect game.enter("buy 1 5") == "Promise 1 is yours already."
-  expect game.enter("sell 1 osip 15") == "Osip can only spare 14 coins."
-  game.pass_lots(1)
-  expect game.enter("sell 2 osip 1") == "Promise 2 isn't yours to sell."
-  game.play_through("bid 20 0")
-  expect game.enter("weigh buy 2 500")
-    == "That deal would change your purse by -500 now, and by -500 to -448 in all by noon."
-  expect game.enter("buy 2 236") == "You can only spare 235 coins."
-  expect game.enter("buy 2 0") == """
-    Fen: "Make it 1."
-    You have 2 offers left this hour.
-    """
+test "each answered offer uses one of three, and a new hour brings three more" {
+  var game = game_after("accept osip, pass, bid 20 0")
+  for left in ["2 offers", "1 offer", "0 offers"] {
+    expect game.enter("buy 2 0") == "Fen: \"Make it 1.\"\nYou have {left} left this hour."
+  }
 
-  expect game.enter("buy 2 0") == """
-    Fen: "Make it 1."
-    You have 1 offer left this hour.
-    """
-
-  expect game.enter("buy 2 0") == """
-    Fen: "Make it 1."
-    You have 0 offers left this hour.
-    """
-
-  expect game.enter("buy 2 1") == "The dealers have heard enough offers this hour."
-  expect game.enter("weigh buy 2 1")
-    == "That deal would change your purse by -1 now, and by -1 to 51 in all by noon."
+  expect game.enter("buy 2 1") == no_offers_left
   game.pass_lots(2)
-  expect game.enter("sell 1 fen 5") == "The vase is on the block. Wait until its lot closes."
   expect game.enter("book") == """
       #1 vase: Osip must give you 65% of anything over 105 (3 to 81 at noon).
       #2 clock: Marta must give Fen 50% of anything over 135 (0 to 47 at noon).
@@ -307,10 +298,6 @@ test "offers are refused, and weighing is still free" {
     If nothing more is sold, you'll have 258 to 336 at noon.
     You have 3 offers left this hour.
     """
-
-  game.play_through("noon")
-  expect game.enter("book") == "The trading is over."
-  expect game.enter("buy 2 1") == "The trading is over."
 }
 
 test "offers last the hour, and unused ones lapse" {
@@ -322,30 +309,29 @@ test "offers last the hour, and unused ones lapse" {
 }
 
 test "an offer is refused for the first reason that applies, and changes nothing" {
-  no_offers = "accept osip, pass, buy 2 0, buy 2 0, buy 2 0"
-  on_the_block = "accept osip, pass, pass, pass, buy 2 0, buy 2 0, buy 2 0"
   (before, line, message) = each(
-    ("noon", "buy 99", "Give the promise's number"),
-    ("noon", "buy 99 5", "The trading is over."),
+    ("noon", "buy 99", "Give the promise's number and a price, as in buy 3 40 or sell 3 fen 40."),
+    ("noon", "buy 99 5", too_late),
+    ("accept osip, noon", "buy 2 1", too_late),
+    ("", "buy 1 5", "There's no promise 1."),
     ("keep", "sell 1 fen 999", "There's no promise 1."),
     ("accept osip", "buy -1 5", "There's no promise -1."),
     ("accept osip, sell 1 osip 0", "buy 1 5", "There's no promise 1."),
-    (on_the_block, "buy 1 999", "Promise 1 is yours already."),
+    ("accept osip", "buy 1 5", "Promise 1 is yours already."),
+    (vase_up_again, "buy 1 999", "Promise 1 is yours already."),
+    ("accept osip, pass", "sell 2 osip 1", "Promise 2 isn't yours to sell."),
     (
       "accept osip, sell 1 fen 0, pass, pass, pass",
       "sell 1 fen 999",
       "Promise 1 isn't yours to sell.",
     ),
-    (on_the_block, "sell 1 fen 999", "The vase is on the block."),
-    (on_the_block, "weigh sell 1 fen 5", "The vase is on the block."),
-    (no_offers, "buy 2 999", "The dealers have heard enough offers this hour."),
+    ("accept osip, pass, pass, pass", "sell 1 fen 5", vase_on_block),
+    (vase_up_again, "sell 1 fen 999", vase_on_block),
+    ("accept osip, pass, buy 2 0, buy 2 0, buy 2 0", "buy 2 999", no_offers_left),
     ("accept osip", "sell 1 osip 15", "Osip can only spare 14 coins."),
     ("accept osip, pass, bid 20 0", "buy 2 236", "You can only spare 235 coins."),
   )
-  var game = game_after(before)
-  untouched = copy game
-  expect game.enter(line).starts_with(message)
-  expect game == untouched
+  expect_refusal(game_after(before), line, message)
 }
 
 // --- Buying a promise back ---
@@ -440,7 +426,7 @@ test "buying back is refused after a promise that's yours, and before a curio on
   expect game.enter(command) == "Promise 5 is yours already."
 
   game.play_through("sell 5 marta 10, pass, pass, pass")
-  expect game.enter("buy 1 0") == "The vase is on the block. Wait until its lot closes."
+  expect game.enter("buy 1 0") == vase_on_block
   expect game.enter(command) == no_buying_back
 }
 
@@ -490,7 +476,7 @@ test "deal takes a dealer's price once, and uses no offer" {
 
 test "deal works with no offer left" {
   var game = game_after("accept osip, sell 1 fen 90, sell 1 fen 80, sell 1 fen 72")
-  expect game.enter("sell 1 fen 71") == "The dealers have heard enough offers this hour."
+  expect game.enter("sell 1 fen 71") == no_offers_left
   expect game.enter("deal") == """
     You sold promise 1 to Fen for 71.
       You got 71 and kept it all.
@@ -537,7 +523,7 @@ test "deal can end a promise, and the report shows it" {
       You        150       141     325           41             0        375
       Osip       150       404     524           89            52        307
     """)
-  expect game.enter("deal") == "The trading is over."
+  expect game.enter("deal") == too_late
 }
 
 test "answering a price with the number buys nothing, and leaves the price to be taken" {
@@ -564,10 +550,10 @@ test "deal is refused for the first reason that applies, and changes nothing" {
   selling = "accept osip, sell 1 fen 72"
   buying = "accept osip, pass, buy 2 0"
   (before, lots, message) = each(
-    (selling, 15, "The trading is over."),
+    (selling, 15, too_late),
     ("keep, bid 1", 0, "There's no price on the table."),
     ("ask fen 0 100", 0, "There's no price on the table."),
-    (selling, 3, "The vase is on the block. Wait until its lot closes."),
+    (selling, 3, vase_on_block),
     (buying, 3, "The clock is on the block. Wait until its lot closes."),
     ("accept fen, sell 1 osip 80", 1, "Osip can only spare 66 coins."),
     (selling, 4, "There's no price on the table."),  // The vase has been resold.
@@ -576,9 +562,7 @@ test "deal is refused for the first reason that applies, and changes nothing" {
   )
   var game = game_after(before)
   game.pass_lots(lots)
-  untouched = copy game
-  expect game.enter("deal") == message
-  expect game == untouched
+  expect_refusal(game, "deal", message)
 }
 
 test "deal can't spend the cash in the player's bid, and works once that's lowered" {
@@ -621,7 +605,7 @@ test "a price waits for a later lot, and no hint or counter for a curio replaces
 
 test "a price outlasts other curios' sales, a new hour and a lot with no sale" {
   var game = game_after("pass, buy 1 0, pass, pass, pass", seed: 113)
-  expect game.enter("deal") == "The vase is on the block. Wait until its lot closes."
+  expect game.enter("deal") == vase_on_block
   expect game.enter("pass").contains("No sale. Fen kept the vase.")
   expect game.enter("deal") == """
     Marta sold promise 1 to you for 81.
