@@ -39,7 +39,7 @@ fn expect_refusal(game: Game, line: Str, message: Str) {
   expect after == Game { ..game, output: [] }
 }
 
-// --- Looking around ---
+// --- The conversation ---
 
 test "the introduction ends with a line on promises" {
   var game = Game(1)
@@ -48,10 +48,58 @@ test "the introduction ends with a line on promises" {
     .contains("commands.\nPromises can be bought and sold too. Type book to see them.\n\n=== 8")
 }
 
-test "help lists the commands for promises" {
+test "help lists every command" {
   var game = Game(1)
-  command = each("book", "buy 3 40", "sell 3 fen 40", "deal ", "weigh buy 3 40")
-  expect game.enter("help").contains("\n  {command}")
+  expect game.enter("help") == """
+    When a dealer is selling:
+      bid 60 25      offer 60 coins and 25% of your profit (or just: 60 25)
+      pass           let the others fight over it (or: p)
+    When you're selling:
+      accept fen     sell on Fen's bid
+      ask fen 90 40  name your terms. Fen may agree, counter or walk off insulted
+      keep           hold on to it for another hour
+    On any lot:
+      weigh 60 25    work out what those terms would bring you, without using a try
+      market         see the rumours, the purses and every promise
+      why, why 3     see how the seller valued the bids on the last lot, or on lot 3
+      noon           pass on everything until the collectors come
+      quit           go home now
+    To trade promises, on any lot and without using a try:
+      book           see the promises by number, and what they'd bring at noon
+      buy 3 40       offer promise 3's holder 40 coins for it
+      sell 3 fen 40  offer Fen your promise 3 for 40. You have three offers an hour
+      deal           take the price that a dealer last named, without using an offer
+      weigh buy 3 40, weigh sell 3 fen 40
+                     work out what that deal would do to your purse, without using an offer
+    """
+}
+
+test "a blank line only brings the prompt back" {
+  var game = Game(1)
+  expect game.screen_after("")
+    == "> You have 150 coins and 3 tries. accept NAME, ask NAME CASH SHARE, or keep?"
+}
+
+test "the market lists the stalls, the purses and each curio's promises, newest first" {
+  var game = game_after("accept osip")
+  game.pass_lots(4)
+  expect game.enter("market") == """
+      Curio  Owner  Resales  Collector        Would pay
+      vase   Marta        2  Countess Orlova  130 to 250
+      clock  Marta        1  Doctor Quill     110 to 230
+      owl    Fen          1  Colonel Brandt   120 to 240
+      globe  Fen          1  Captain Adeyemi  160 (your friend)
+      Purses: You 255, Marta 11, Osip 237, Fen 97.
+    Promises on the vase:
+      Marta must give Osip 35% of anything over 95.
+      Osip must give you 65% of anything over 10.
+    Promises on the clock:
+      Marta must give Fen 50% of anything over 135.
+    Promises on the owl:
+      Fen must give Marta 50% of anything over 91.
+    Promises on the globe:
+      Fen must give Osip 70% of anything over 97.
+    """
 }
 
 test "weighing terms and looking around are free" {
@@ -130,6 +178,58 @@ test "a valuation is shown only afterward, and then never changes" {
   expect game.enter("why").starts_with("Lot 16:")
 }
 
+test "why explains the latest lot or any that a dealer has closed, and refuses the rest" {
+  var game = Game(113)
+  expect game.enter("why") == "Ask again once a dealer has closed a lot."
+  game.pass_lots(1)
+  expect game.enter("why 2") == "No lot with that number has closed."
+  expect game.enter("why 0") == "No lot with that number has closed."
+  expect game.enter("why x") == "Give a lot, as in why 3."
+
+  game.pass_lots(4)
+  expect game.enter("why") == """
+    Lot 5: Fen expected the vase to fetch 200 at noon, or 220 if resold.
+                  Bid  Cash  - Owed  + At noon  - Owed  - Doubt  = Worth
+      Marta  44 + 70%    44       0        123      64        6       97
+      Osip   92 + 30%    92      11         38      26        2       91
+      Keep                0       0        200      87       12      101  <- chosen
+      "Owed" is what older promises would take, less what would come back to Fen.
+      "Doubt" is there because Fen counts only 90% of coins that aren't in hand.
+    """
+
+  expect game.enter("why 1") == """
+    Lot 1: Marta expected the vase to fetch 220 at noon, or 240 if resold.
+                 Bid  Cash  - Owed  + At noon  - Owed  - Doubt  = Worth
+      Fen   75 + 70%    75       0        115       0       35      155  <- chosen
+      Osip  72 + 30%    72       0         50       0       15      107
+      Keep               0       0        220       0       66      154
+      "Owed" is what older promises would take, less what would come back to Marta.
+      "Doubt" is there because Marta counts only 70% of coins that aren't in hand.
+    """
+
+  expect game.enter("why 2") == """
+    Lot 2: Fen expected the clock to fetch 160 at noon, or 180 if resold.
+                   Bid  Cash  - Owed  + At noon  - Owed  - Doubt  = Worth
+      Marta  176 + 10%   176       0          0       0        0      176  <- chosen
+      Osip   105 + 70%   105       0         52       0        6      151
+      Keep                 0       0        160       0       16      144
+      "Owed" is what older promises would take, less what would come back to Fen.
+      "Doubt" is there because Fen counts only 90% of coins that aren't in hand.
+    """
+
+  expect game.enter("why 3") == """
+    Lot 3: Osip expected the owl to fetch 100 at noon, or 120 if resold.
+                  Bid  Cash  - Owed  + At noon  - Owed  - Doubt  = Worth
+      Marta  44 + 70%    44       0         53       0       11       86
+      Fen    71 + 50%    71       0         24       0        5       90  <- chosen
+      Keep                0       0        100       0       20       80
+      "Owed" is what older promises would take, less what would come back to Osip.
+      "Doubt" is there because Osip counts only 80% of coins that aren't in hand.
+    """
+
+  expect game.enter("why 4") == "That lot was yours. You tell me!"
+}
+
 test "at noon each collector winks at its real friend" {
   var game = Game(1)
   shown = game.enter("noon")
@@ -138,6 +238,27 @@ test "at noon each collector winks at its real friend" {
       "{curio.collector} winks at {game.morning.collector(curio).friend.object},"
     )
   }
+}
+
+test "a malformed line is told what's wrong with it, and changes nothing" {
+  (line, message) = each(
+    ("accept", "Name a dealer: Marta, Osip or Fen."),
+    ("accept you", "Name a dealer: Marta, Osip or Fen."),
+    ("ask fen", "Give the cash and then the share, as in 60 25%."),
+    ("bid 1 2 3", "Give the cash and then the share, as in 60 25%."),
+    ("bid -1", "Cash is a whole number of coins that a purse could hold, as in 60 25%."),
+    ("bid 60 101", "A share is a whole percentage from 0 to 100."),
+    ("weigh", "Give the cash and then the share, as in 60 25%."),
+    ("buy 3", "Give the promise's number and a price, as in buy 3 40 or sell 3 fen 40."),
+    ("buy #1 5", "Give the promise's number and a price, as in buy 3 40 or sell 3 fen 40."),
+    (
+      "sell 1 fen x",
+      "Cash is a whole number of coins that a purse could hold, as in sell 3 fen 40.",
+    ),
+    ("sell 1 bob 5", "Name a dealer: Marta, Osip or Fen."),
+    ("haggle", "I didn't follow that. Type help for the commands."),
+  )
+  expect_refusal(Game(1), line, message)
 }
 
 // --- Generated games ---

@@ -1,5 +1,3 @@
-import ./tactics { Bidder }
-
 // --- Buying a curio ---
 
 test "a bid that nobody can top wins at once" {
@@ -23,6 +21,45 @@ test "a buyer gets hints, and three tries" {
   var game = game_after("keep")
   for _ in 0..2 { expect game.enter("bid 1").contains("Fen: \"Make it ") }
   expect game.enter("bid 1").contains("--- Lot 3 of 16")
+}
+
+test "a seller hints at what would lead, until the purse is too light" {
+  var game = game_after("keep")
+  expect game.enter("weigh 100 50")
+    == "Buying for 100 + 50% and keeping it until noon would gain you -20 to 70."
+  expect game.enter("bid 151") == "You can only find 150 coins. Try less cash and more share."
+  expect game.enter("60+25%") == """
+    You bid 60 + 25%.
+    Fen leans toward Marta.
+    Fen: "Make it 136 + 25%, and I'm listening."
+    """
+
+  expect game.enter("p").starts_with("""
+    Osip raises to 82 + 30%.
+    Sold to Marta for 135 + 50%! (Type why for the reasons.)
+      Fen got 135 and kept it all.
+    """)
+
+  game.play_through("bid 100 40")
+  expect game.enter("bid 20 60") == """
+    You bid 20 + 60%.
+    Marta leans toward Fen.
+    Marta: "Make it 105 + 60%, and I'm listening."
+    """
+
+  expect game.enter("bid 150 100").starts_with("""
+    You bid 150 + 100%.
+    Osip raises to 105 + 70%.
+    Fen raises to 142 + 70%.
+    Sold to you for 150 + 100%! (Type why for the reasons.)
+      Marta got 150 and kept it all.
+    """)
+
+  expect game.enter("bid 0 0") == """
+    You bid 0 + 0%.
+    Osip leans toward Marta.
+    Osip: "Your purse is too light for this one."
+    """
 }
 
 test "a seller doesn't call a purse too light when part of it would win" {
@@ -69,18 +106,26 @@ test "a seller has three tries, and can still accept a bid after them" {
   expect game.enter("accept fen").starts_with("Sold to Fen")
 }
 
-test "a dealer who has walked off can't be sold to" {
-  var game = Game(1)
-  game.block = Block {
-    lot: game.morning.lot() else panic("the morning has just begun"),
-    auction: Auction(game.morning.market.chain(:vase), 100, [
-      Bidder { dealer: :osip, purse: 120, expected: 60 },
-    ]),
-  }
+test "each dealer replies to terms in its own way, and a counter can be accepted with no try left" {
+  var game = Game(8)
+  expect game.enter("weigh 100 50")
+    == "Selling for 100 + 50% would leave you 100 now and 0 to 70 at noon."
+  expect game.enter("bid 10") == "You can't bid on your own curio."
+  expect game.enter("ask fen 151 0") == "Fen can only find 150 coins. Try less cash and more share."
+  expect game.enter("ask osip 150 0") == "Osip: \"For that vase? Good day!\" Osip walks off."
+  expect game.enter("accept osip") == "Osip has no bid in."
+  expect game.enter("ask osip 1 0") == "Osip has left."
+  expect game.enter("ask marta 135 100") == "Marta: \"Too steep. I could go to 135 + 45%.\""
+  expect game.screen_after("ask fen 75 100") == """
+    Fen: "No. You've had my last word."
+    > You have 150 coins. accept NAME, or keep?
+    """
 
-  expect game.enter("ask osip 110 50").contains("Osip walks off.")
-  expect game.enter("accept osip").starts_with("Osip has no bid in.")
-  expect game.enter("ask osip 1 0").starts_with("Osip has left.")
+  expect game.enter("ask fen 75 75") == "The dealers have had enough haggling."
+  expect game.enter("accept marta").starts_with("""
+    Sold to Marta for 135 + 45%!
+      You got 135 and kept it all.
+    """)
 }
 
 // --- Refusals ---

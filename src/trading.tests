@@ -567,12 +567,22 @@ test "deal is refused for the first reason that applies, and changes nothing" {
 
 test "deal can't spend the cash in the player's bid, and works once that's lowered" {
   var game = game_after("pass, buy 1 0, bid 81 0", seed: 16)
-  expect game.enter("deal").starts_with("You can only spare 69 coins.")
+  expect_refusal(game, "deal", "You can only spare 69 coins.")
 
   game.play_through("bid 80 0")
-  shown = game.screen_after("deal")
-  expect shown.starts_with("Osip sold promise 1 to you for 70.")
-  expect shown.ends_with("> You have 80 coins and 1 try. bid CASH SHARE, or pass?")
+  expect game.screen_after("deal") == """
+    Osip sold promise 1 to you for 70.
+      Osip got 70 and kept it all.
+      Osip expects 200 for the vase, and values the deal at 70 against 69 for no deal.
+    You have 2 offers left this hour.
+    > You have 80 coins and 1 try. bid CASH SHARE, or pass?
+    """
+
+  expect game.enter("book") == """
+      #1 vase: Fen must give you 70% of anything over 75 (45 at noon).
+    If nothing more is sold, you'll have 185 to 345 at noon.
+    You have 2 offers left this hour.
+    """
 }
 
 test "a new hour's guess can put a dealer off its price" {
