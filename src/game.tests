@@ -1,8 +1,7 @@
 // The helpers for all tests of whole games, the tests of the conversation, and the generated games.
-import random
-import ./chain { Percent }
 import ./morning { Outcome }
 import ./onlooker
+import ./player { Action, Player }
 
 // Types a line, and returns all that it prints.
 fn Game.screen_after(edit self, line: Str) -> Text {
@@ -263,43 +262,35 @@ test "a malformed line is told what's wrong with it, and changes nothing" {
 
 // --- Generated games ---
 
-type Step =
-  | bid(u8, Percent)
-  | ask(Dealer, u8, Percent)
-  | accept(Dealer)
-  | weigh(Size, Percent)
-  | pass
-  | outbid(Percent)
-  | haggle(u8, Dealer, u8)
-
-// Returns a bid that would lead, if there is one, so that the player often joins a chain.
-fn Game.leading_bid(self, share: Percent) -> Bid? {
-  block = try @block
-  hints = block.auction.hints(Bid { bidder: :you, cash: 0, share }, @morning.market.purse(:you))
-  hints.first()
+// Has the player take an action, unless noon has come, and returns the line that it typed. What's
+// printed is kept for the onlooker.
+fn Game.act(edit self, edit player: Player, action: Action) -> Text {
+  block = @block else return ""
+  line = player.line_for(action, @morning, block.auction)
+  if action == :haggle { @haggle(line) } else { @hear(line) }
+  line
 }
 
-// Returns an offer for one of the standing promises, all but its price.
-fn Game.offer_for(self, pick: u8, rival: Dealer) -> Text? {
-  promises = @morning.promises()
-  if promises.is_empty() { return none }
-  promise = promises[Int(pick) % promises.size]
-  if promise.holder == :you { "sell {promise.number} {rival.name}" } else { "buy {promise.number}" }
+fn Game.is_selling(self) -> Bool { @block?.auction.seller() == :you }
+
+fn named_price(remark: Str) -> Int? {
+  rest = try remark.cut_text("Make it ").1
+  rest.cut('.').0.to_int() else panic("a counter names a price")
 }
 
-// Makes an offer, and takes up any counter, so that promises often change hands. A counter has to
-// be agreed to, and no price that's better for the player may be.
-fn Game.haggle(edit self, offer: Str, price: Int) {
+fn repriced(offer: Str, price: Int) -> Text { "{offer.cut_last(' ').0} {price}" }
+
+// Makes an offer, or takes up the counter that it would draw, so that promises often change hands.
+// A counter has to be agreed to, and no price that's better for the player may be.
+fn Game.haggle(edit self, offer: Str) {
   var trial = copy self
-  remark = trial.enter("{offer} {price}")
-  (_, some(rest)) = remark.cut_text("Make it ") else return @hear("{offer} {price}")
-  counter = rest.cut('.').0.to_int() else panic("a counter names a price")
+  counter = named_price(trial.enter(offer)) else return @hear(offer)
 
   trial = copy self
   better = if offer.starts_with("buy") { counter - 1 } else { counter + 1 }
-  expect not trial.enter("{offer} {better}").contains(" sold promise ")
+  expect not trial.enter(repriced(offer, better)).contains(" sold promise ")
 
-  @hear("{offer} {counter}")
+  @hear(repriced(offer, counter))
   expect @morning.market.sales.size == trial.morning.market.sales.size + 1
 }
 
@@ -322,22 +313,13 @@ fn last_number(row: Str) -> Int {
 
 test "whatever the player does, the report balances and the sellers' reasons hold up" (
   seed: u64,
-  steps: [Step; 40],
+  player_seed: u64,
 ) {
-  var game = Game(seed)
-  for step in steps {
-    game.hear(match step {
-      :haggle(pick, rival, price) => {
-        if game.offer_for(pick, rival) is some(offer) { game.haggle(offer, price) }
-        "book"
-      }
-      :bid(cash, share) => "bid {cash} {share}"
-      :ask(dealer, cash, share) => "ask {dealer.name} {cash} {share}"
-      :accept(dealer) => "accept {dealer.name}"
-      :weigh(cash, share) => "weigh {cash} {share}"
-      :pass => "pass"
-      :outbid(share) => game.leading_bid(share).map(bid => terms(bid)) else "market"
-    })
+  var game = Game(seed), player = Player(player_seed)
+  for _ in 0..60 {
+    action = player.pick(Action.all)
+    _ = game.act(edit player, action)
+    if action == :haggle { game.hear("book") }
   }
 
   game.wait_for_noon()
@@ -364,51 +346,46 @@ test "whatever the player does, the report balances and the sellers' reasons hol
 
 test "ask refuses just the terms that fall short of that dealer's bid, and changes nothing then" (
   seed: u64,
+  player_seed: u64,
 ) {
-  var game = Game(seed), rng = random.new(seed)
+  var game = Game(seed), player = Player(player_seed)
   while copy game.block is some(block) {
-    if block.auction.seller() != :you {
-      _ = game.enter(game.leading_bid(30).map(bid => terms(bid)) else "pass")
+    _ = game.take_output()
+    if not game.is_selling() {
+      _ = game.act(edit player, :outbid)
       continue
     }
 
-    rival = Dealer.all[rng.between(1, 3)]
+    rival = player.rival()
     standing = block.auction.bid_of(rival)
     bid = standing else Bid { bidder: rival, cash: 1, share: 1 }
     for more_cash in [-bid.cash, -1, 0, 1] {
       for more_share in [-bid.share, -1, 0, 1] {
-        var trial = Game { ..game, output: [] }
         if bid.cash + more_cash < 0 { continue }
-        shown = trial.enter("ask {rival.name} {bid.cash + more_cash} {bid.share + more_share}")
+        line = "ask {rival.name} {bid.cash + more_cash} {bid.share + more_share}"
         if standing is not none and max(more_cash, more_share) <= 0 and more_cash + more_share < 0 {
-          expect shown == "{rival.subject} has already bid {terms(bid)}."
-          expect trial == Game { ..game, output: [] }
+          expect_refusal(game, line, "{rival.subject} has already bid {terms(bid)}.")
         } else {
-          expect not shown.contains("already")
+          var trial = copy game
+          expect not trial.enter(line).contains("already")
         }
       }
     }
 
-    // Steep terms draw a counter, or drive the dealer off.
-    is_done = block.tries == 1 or rng.below(4) == 0
-    _ = game.enter(if is_done { "keep" } else { "ask {rival.name} {bid.cash} 100" })
+    action = player.pick([Action.ask_too_much, :ask_too_much, :ask_too_much, :accept, :pass])
+    _ = game.act(edit player, if block.tries == 1 { :pass } else { action })
   }
 }
 
 test "no dealer lowers its bid, whatever deals come between its bids" (
   seed: u64,
-  rounds: [(u8, Dealer, u8, Bool); 32],
+  player_seed: u64,
 ) {
-  var game = Game(seed)
-  for at, (pick, rival, price, draws_bids) in rounds {
-    if game.offer_for(pick, rival) is some(offer) { game.haggle(offer, Int(price) % 60) }
-
-    // Steep terms draw a counter, and a leading bid draws raises.
-    block = copy game.block else break
-    if draws_bids and block.auction.seller() == :you {
-      game.hear("ask {rival.name} {block.auction.cash_bid_by(rival)} 100")
-    } else if draws_bids and game.leading_bid(30) is some(bid) {
-      game.hear(terms(bid))
+  var game = Game(seed), player = Player(player_seed)
+  for at in 0..32 {
+    _ = game.act(edit player, :haggle)
+    if player.pick([true, false]) {
+      _ = game.act(edit player, if game.is_selling() { :ask_too_much } else { :outbid })
     }
 
     if at % 2 == 1 { game.hear("pass") }
@@ -419,11 +396,11 @@ test "no dealer lowers its bid, whatever deals come between its bids" (
 
 test "the book and the report stay true when the player haggles over promises on every lot" (
   seed: u64,
-  offers: [(u8, Dealer, u8); 32],
+  player_seed: u64,
 ) {
-  var game = Game(seed)
-  for at, (pick, rival, price) in offers {
-    if game.offer_for(pick, rival) is some(offer) { game.haggle(offer, Int(price) % 60) }
+  var game = Game(seed), player = Player(player_seed)
+  for at in 0..32 {
+    _ = game.act(edit player, :haggle)
     game.hear("book")
     if at % 2 == 1 { game.hear("pass") }
   }
@@ -433,37 +410,34 @@ test "the book and the report stay true when the player haggles over promises on
 
 // The player buys and resells often, and sells each promise that it gets. Which of them it had
 // promised a share of is read from the printed lines.
-test "the player can buy back just the promises that it had promised no share of" (seed: u64) {
-  var game = Game(seed), rng = random.new(seed), promised = [0; 4], barred = List<Int>()
-  while copy game.block is some(block) {
+test "the player can buy back just the promises that it had promised no share of" (
+  seed: u64,
+  player_seed: u64,
+) {
+  var game = Game(seed), player = Player(player_seed), promised = [0; 4], barred = List<Int>()
+  while game.block?.lot is some(lot) {
     for promise in game.morning.promises() {
       number = promise.number
+      refusal = "You can't buy promise {number} back, since you promised a share of it."
       if promise.holder == :you {
-        _ = game.enter("sell {number} {Dealer.all[rng.between(1, 3)].name} {rng.below(3)}")
+        game.play_through(player.offer_for(promise, player.up_to(2)))
+      } else if barred.has(number) {
+        expect_refusal(game, "weigh buy {number} 0", refusal)
+        expect_refusal(game, player.offer_for(promise, player.up_to(200)), refusal)
       } else {
-        refusal = "You can't buy promise {number} back, since you promised a share of it."
-        expect (game.enter("weigh buy {number} 0") == refusal) == barred.has(number)
-        if barred.has(number) {
-          expect_refusal(game, "weigh buy {number} 0", refusal)
-          expect_refusal(game, "buy {number} {rng.below(200)}", refusal)
-        }
+        expect game.enter("weigh buy {number} 0") != refusal
       }
     }
 
-    is_selling = block.auction.seller() == :you
-    shown = game.enter(
-      if is_selling {
-        "accept {Dealer.all[rng.between(1, 3)].name}"
-      } else {
-        game.leading_bid([0, 1, 50, 100][rng.below(4)]).map(bid => terms(bid)) else "pass"
-      }
-    )
-
-    curio = Int(block.lot.curio)
+    is_selling = game.is_selling()
+    _ = game.take_output()
+    _ = game.act(edit player, if is_selling { :accept } else { :outbid })
+    shown = game.take_output().join("\n")
+    curio = Int(lot.curio)
     if shown.cut_text("Sold to you for ").1 is some(rest) {
       promised[curio] = last_number(rest.cut('%').0)
     } else if is_selling and shown.starts_with("Sold to ") {
-      if promised[curio] > 0 { barred.push(block.lot.number) }
+      if promised[curio] > 0 { barred.push(lot.number) }
     } else if shown.contains("has no bid in") {
       game.play_through("keep")
     }
@@ -493,35 +467,29 @@ fn Game.expect_deal_matches(self, priced: Text?) -> Bool {
   true
 }
 
-// The lines are drawn from the seed, so that prices often wait and go stale.
+// The player seldom takes a price at once, so that prices often wait and go stale.
 test "deal takes just the last price that was printed, unless its curio has been sold since" (
   seed: u64,
+  player_seed: u64,
 ) {
-  var game = Game(seed), rng = random.new(seed), priced: Text? = none
+  trades: List<Action> = [:offer, :offer, :offer, :offer, :take_price, :take_price]
+  moves: List<Action> = [:bid, :ask_too_much, :accept, :accept, :pass, :pass, :pass, :pass]
+  var game = Game(seed), player = Player(player_seed), priced: Text? = none
   while game.block?.lot is some(lot) {
     would_trade = game.expect_deal_matches(priced)
     start = game.output.size
-    rival = Dealer.all[rng.between(1, 3)]
-    match rng.below(9) {
-      0 | 1 => {
-        offer = game.offer_for(u8(rng.below(256)), rival) else continue
-        game.hear("{offer} {rng.below(60)}")
-        remark = game.output[start]
-        if remark.cut_text("Make it ").1 is some(rest) {
-          priced = "{offer} {rest.cut('.').0}"
-        } else if remark.contains("No deal.") or remark.contains(" sold promise ") {
-          priced = none
-        }
+    action = player.pick(trades + moves)
+    typed = game.act(edit player, action)
+    if action == :offer {
+      remark = game.output[start]
+      if named_price(remark) is some(price) {
+        priced = repriced(typed, price)
+      } else if remark.contains("No deal.") or remark.contains(" sold promise ") {
+        priced = none
       }
-      2 => {
-        game.hear("deal")
-        game.hear("book")
-        if would_trade { priced = none }
-      }
-      3 => game.hear("bid {rng.below(150)} {rng.below(70)}")
-      4 => game.hear("ask {rival.name} 0 100")
-      5 => game.hear("accept {rival.name}")
-      else => game.hear("pass")
+    } else if action == :take_price {
+      game.hear("book")
+      if would_trade { priced = none }
     }
 
     // A promise has its lot's number, and each curio comes up on every fourth lot.
