@@ -54,14 +54,15 @@ pub spec fn are_different_dealers(bidders: [Bidder]) -> Bool {
 spec fn stands_by(rival: Rival, bid: Bid, chain: Chain) -> Bool {
   bid.cash <= rival.bidder.purse and any purse: Coins {
     any standing: Bid? {
-      is_offer(bid, Bidder { ..rival.bidder, purse }, chain, standing)
+      is_next_bid(bid, Bidder { ..rival.bidder, purse }, chain, standing)
     }
   }
 }
 
-spec fn is_offer(bid: Bid, bidder: Bidder, chain: Chain, standing: Bid?) -> Bool {
+spec fn is_next_bid(bid: Bid, bidder: Bidder, chain: Chain, standing: Bid?) -> Bool {
   bid.bidder == bidder.dealer and bid.cash <= bidder.purse and any margin in margins {
-    bidder.offer(chain, margin, standing) returns _ and bidder.offer(chain, margin, standing) == bid
+    bidder.next_bid(chain, margin, standing) returns _
+      and bidder.next_bid(chain, margin, standing) == bid
   }
 }
 
@@ -147,7 +148,7 @@ pub fn Auction.has_rival(self, dealer: Dealer) -> Bool {
 // Replaces the bidder's earlier bid. A bid that's repeated keeps its place.
 pub fn Auction.place(edit self, bid: Bid) {
   proved require bid.bidder == :you
-    or any rival in @rivals { is_offer(bid, rival.bidder, @chain, @bid_of(bid.bidder)) }
+    or any rival in @rivals { is_next_bid(bid, rival.bidder, @chain, @bid_of(bid.bidder)) }
   claim @bid_of(bid.bidder) == bid and @continues(old self)
   claim every other: Dealer {
     if other != bid.bidder { @bid_of(other) == (old self).bid_of(other) }
@@ -165,7 +166,7 @@ fn Auction.give_ground(edit self, seat: Size) -> Bool {
   margin = margins.get(@rivals[seat].rounds) else return false
   @rivals[seat].rounds += 1
   bidder = @rivals[seat].bidder
-  if bidder.offer(@chain, margin, @bid_of(bidder.dealer)) is some(bid) { @place(bid) }
+  if bidder.next_bid(@chain, margin, @bid_of(bidder.dealer)) is some(bid) { @place(bid) }
   true
 }
 
@@ -182,7 +183,7 @@ fn Auction.call_for_raises(edit self) -> Bool {
 }
 
 // Lets the rivals raise until the player is no longer in front, or they give up.
-pub fn Auction.answer_player(edit self) {
+pub fn Auction.raise_against_player(edit self) {
   claim @continues(old self) and @keeps_bids_of(old self)
 
   while @leader() == :you and @call_for_raises() {}
@@ -203,12 +204,11 @@ fn Auction.would_lead(self, bid: Bid) -> Bool {
   // A bid that leads is worth as much as keeping the curio, and as any rival's. One that's worth as
   // much as keeping it, and more than any rival's, leads.
   spec reserve = worth_of_keeping(@chain, @seller_expects)
-  spec offered = @worth_of(bid)
+  spec worth = @worth_of(bid)
   claim if result {
-    offered >= reserve
-      and every other in @bids { other.bidder == :you or @worth_of(other) <= offered }
+    worth >= reserve and every other in @bids { other.bidder == :you or @worth_of(other) <= worth }
   } else {
-    offered < reserve or any other in @bids { other.bidder != :you and @worth_of(other) >= offered }
+    worth < reserve or any other in @bids { other.bidder != :you and @worth_of(other) >= worth }
   }
 
   var trial = copy self
@@ -275,6 +275,7 @@ fn Auction.least_share(self, cash: Coins) -> Bid? {
   none
 }
 
+// What a rival says to a seller's terms. To an offer for a promise, it gives an Answer.
 pub type Reply = agrees | counters(Bid) | stands_firm | walks_out
 
 // Puts the seller's terms to the rival that they name.
@@ -286,7 +287,7 @@ pub fn Auction.ask(edit self, terms: Bid) -> Reply {
     @bid_of(terms.bidder) == bid and (old self).bid_of(terms.bidder) != bid
   }
 
-  // The rival answers by its own expectation.
+  // The rival replies by its own expectation.
   claim any bidder in (old self).bidders() {
     bidder.dealer == terms.bidder
       and (result is :agrees) == (bidder_gain(@chain, bidder.expected, terms) >= 6)

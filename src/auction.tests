@@ -23,22 +23,22 @@ test "rivals overtake a modest bid, and give up against a rich one" {
   auction.place(cash_from(:you, cash))
   expect auction.leader() == :you
 
-  auction.answer_player()
+  auction.raise_against_player()
   expect auction.leader() == leader
 }
 
 test "a new bid goes to the back, but a repeated one keeps its place" {
   var auction = osip_sells()
   auction.place(cash_from(:you, 110))
-  auction.answer_player()
-  answered = copy auction.bids
-  expect answered[0] == cash_from(:you, 110)
+  auction.raise_against_player()
+  raised = copy auction.bids
+  expect raised[0] == cash_from(:you, 110)
 
   auction.place(cash_from(:you, 110))
-  expect auction.bids == answered
+  expect auction.bids == raised
 
   auction.place(cash_from(:you, 100))
-  expect auction.bids == answered[1..] + [cash_from(:you, 100)]
+  expect auction.bids == raised[1..] + [cash_from(:you, 100)]
 }
 
 test "hints are the least that would lead, within the purse" {
@@ -66,7 +66,7 @@ test "an insulted rival walks out with its bid" {
   expect not auction.has_rival(:marta) and auction.bids.map(bid => bid.bidder) == [:fen]
 }
 
-test "a rival with nothing new to offer keeps its place" {
+test "a rival with no new bid keeps its place" {
   short = Bidder { dealer: :fen, purse: 60, expected: 200 }
   var auction = Auction(Chain(:you), 300, [short, marta])
   opening = copy auction.bids

@@ -36,13 +36,13 @@ spec fn are_true(grounds: Grounds, chain: Chain, expected: Int, deal: Deal) -> B
 // Otherwise it names the best price for the player that it would agree to and the buyer can spare,
 // and declines only if there's none.
 pub spec fn is_due_answer(
-  reply: Answer,
+  answer: Answer,
   chain: Chain,
   expected: Int,
   deal: Deal,
   spare: Coins,
 ) -> Bool {
-  match reply {
+  match answer {
     :agrees(grounds) => are_true(grounds, chain, expected, deal) and grounds.deal > grounds.no_deal
     :counters(named) => not is_agreeable(chain, expected, deal, deal.price)
       and named <= spare
@@ -74,7 +74,7 @@ fn grounds_to_agree(chain: Chain, expected: Coins, deal: Deal) -> Grounds? {
 }
 
 // `spare` is the most that the buyer can pay.
-pub fn answer(chain: Chain, expected: Coins, deal: Deal, spare: Coins) -> Answer {
+pub fn answer_offer(chain: Chain, expected: Coins, deal: Deal, spare: Coins) -> Answer {
   proved require stands_on(deal.promise, chain)
   claim is_due_answer(result, chain, expected, deal, spare)
 

@@ -6,7 +6,7 @@ fn answer_about(seller: Dealer, buyer: Dealer, price: Coins, spare: Coins) -> An
   var chain = Chain(seller)
   _ = chain.sell(Bid { bidder: :osip, cash: 40, share: 50 })
   promise = Promise { number: 1, curio: :vase, place: 1, payer: :osip, holder: seller }
-  answer(chain, 120, Deal { promise, buyer, price }, spare)
+  answer_offer(chain, 120, Deal { promise, buyer, price }, spare)
 }
 
 test "a buyer agrees below its part of the cut, and names its highest price on a tie" {
@@ -40,7 +40,7 @@ test "a buyer counts what comes back through an older promise, and what no longe
 
   // Osip would owe 60 at noon. Fen gets half of that without the deal, and half the price with it.
   deal = Deal { promise, buyer: :fen, price: 40 }
-  expect answer(chain, 120, deal, 100)
+  expect answer_offer(chain, 120, deal, 100)
     == :agrees(Grounds { noon_price: 160, deal: 54 - 20, no_deal: 27 })
-  expect answer(chain, 120, Deal { ..deal, price: 100 }, 100) == :counters(52)
+  expect answer_offer(chain, 120, Deal { ..deal, price: 100 }, 100) == :counters(52)
 }

@@ -2,7 +2,8 @@
 import ./cast { Dealer }
 import ./chain { Bid, Coins, Percent }
 
-// The player is buying the promise with this number, or else selling it to `buyer`.
+// The player is buying the promise with this number, or else selling it to `buyer`. An offer is
+// always for a promise, and a Bid for a curio.
 pub data Offer { number: Int, buyer: Dealer, price: Coins }
 
 // These change the game.

@@ -17,14 +17,14 @@ import ./wording { coins, terms }
 
 pub type Game {
   morning: Morning,
-  block: Block? = none,     // This is none between lots, and once the collectors have come.
-  offers: List<Hour> = [],  // This has the hour of each offer that a dealer has answered.
-  on_table: Deal? = none,   // This is at the price that a dealer named in answer to the last one.
+  block: Block? = none,  // This is none between lots, and once the collectors have come.
+  offer_hours: List<Hour> = [],  // This has the hour of each offer that a dealer has answered.
+  on_table: Deal? = none,  // This is at the price that a dealer named in answer to the last one.
   output: List<Text> = [],
   pub readonly has_quit: Bool = false,
 }
   claim if @block is some(block) { block.is_due_in(@morning) }
-  claim every hour: Hour { @offers.count(each => each == hour) <= 3 }
+  claim every hour: Hour { @offer_hours.count(each => each == hour) <= 3 }
   // The promise on the table is still with the holder that it had when it was priced.
   claim if @on_table is some(deal) { is_open_to_player(deal, @morning) }
   // No price is left on the table by anything that sells its curio, so none is older than that
@@ -64,7 +64,7 @@ pub fn Game.hear(edit self, line: Str) {
   // The player sells only on a line that accepts that bid, or asks for those terms.
   claim before Morning.close_by_player(_, _, accepted) {
     if accepted is some(bid) {
-      commands.parse(line) returns :move(move) and offers_to_sell(move, bid, old @block)
+      commands.parse(line) returns :move(move) and agrees_to_sell(move, bid, old @block)
     }
   }
 

@@ -267,7 +267,7 @@ test "a malformed line is told what's wrong with it, and changes nothing" {
 fn Game.act(edit self, edit player: Player, action: Action) -> Text {
   block = @block else return ""
   line = player.line_for(action, @morning, block.auction)
-  if action == :haggle { @haggle(line) } else { @hear(line) }
+  if action == :bargain { @bargain(line) } else { @hear(line) }
   line
 }
 
@@ -282,7 +282,7 @@ fn repriced(offer: Str, price: Int) -> Text { "{offer.cut_last(' ').0} {price}" 
 
 // Makes an offer, or takes up the counter that it would draw, so that promises often change hands.
 // A counter has to be agreed to, and no price that's better for the player may be.
-fn Game.haggle(edit self, offer: Str) {
+fn Game.bargain(edit self, offer: Str) {
   var trial = copy self
   counter = named_price(trial.enter(offer)) else return @hear(offer)
 
@@ -319,7 +319,7 @@ test "whatever the player does, the report balances and the sellers' reasons hol
   for _ in 0..60 {
     action = player.pick(Action.all)
     _ = game.act(edit player, action)
-    if action == :haggle { game.hear("book") }
+    if action == :bargain { game.hear("book") }
   }
 
   game.wait_for_noon()
@@ -383,7 +383,7 @@ test "no dealer lowers its bid, whatever deals come between its bids" (
 ) {
   var game = Game(seed), player = Player(player_seed)
   for at in 0..32 {
-    _ = game.act(edit player, :haggle)
+    _ = game.act(edit player, :bargain)
     if player.pick([true, false]) {
       _ = game.act(edit player, if game.is_selling() { :ask_too_much } else { :outbid })
     }
@@ -394,13 +394,13 @@ test "no dealer lowers its bid, whatever deals come between its bids" (
   onlooker.expect_dealers_only_raise(game.take_output())
 }
 
-test "the book and the report stay true when the player haggles over promises on every lot" (
+test "the book and the report stay true when the player bargains for promises on every lot" (
   seed: u64,
   player_seed: u64,
 ) {
   var game = Game(seed), player = Player(player_seed)
   for at in 0..32 {
-    _ = game.act(edit player, :haggle)
+    _ = game.act(edit player, :bargain)
     game.hear("book")
     if at % 2 == 1 { game.hear("pass") }
   }
@@ -447,7 +447,7 @@ test "the player can buy back just the promises that it had promised no share of
 // Tries deal on a copy. It has to do just what typing the priced offer would if that were agreed
 // to, but for the offer that it would use, and otherwise change nothing. Returns whether it traded.
 fn Game.expect_deal_matches(self, priced: Text?) -> Bool {
-  var taken = Game { ..self, output: [] }, retyped = Game { ..self, output: [], offers: [] }
+  var taken = Game { ..self, output: [] }, retyped = Game { ..self, output: [], offer_hours: [] }
   shown = taken.enter("deal")
   due = if priced is some(offer) { retyped.enter(offer) } else { "There's no price on the table." }
   if not due.contains(" sold promise ") {
@@ -462,7 +462,7 @@ fn Game.expect_deal_matches(self, priced: Text?) -> Bool {
   }
 
   expect shown.cut_text("\nYou have ").0 == due.cut_text("\nYou have ").0
-  expect taken == Game { ..retyped, offers: @offers }
+  expect taken == Game { ..retyped, offer_hours: @offer_hours }
   expect taken.block?.tries == @block?.tries
   true
 }

@@ -48,7 +48,7 @@ fn Game.open_next_lot(edit self) {
   auction = @morning.open(lot)
   @output += screens.lot_opening(@morning, lot)
   if auction.seller() == :you {
-    @output += screens.offers(@morning, lot, auction.bids)
+    @output += screens.opening_bids(@morning, lot, auction.bids)
   } else {
     @announce_bids(auction, [])
     @announce_leader(auction)
@@ -99,7 +99,7 @@ fn Game.bid(edit self, take block: Block, bid: Bid) {
   @say("You bid {terms(bid)}.")
   if auction.leader() == :you {
     announced = copy auction.bids
-    auction.answer_player()
+    auction.raise_against_player()
     @announce_bids(auction, announced)
     if auction.leader() != :you { @announce_leader(auction) }
   } else {
@@ -133,7 +133,7 @@ fn Block.check_selling(self) {
   }
 }
 
-spec fn offers_to_sell(move: Move, bid: Bid, block: Block?) -> Bool {
+spec fn agrees_to_sell(move: Move, bid: Bid, block: Block?) -> Bool {
   move == :ask(bid) or (move == :accept(bid.bidder) and block?.auction.bid_of(bid.bidder) == bid)
 }
 

@@ -80,7 +80,7 @@ test "the seller weighs the player's last bid, however the lot ends" {
 
 // --- Selling a curio ---
 
-test "the player's offers are worked out from this hour's rumour" {
+test "what each bid would leave the player is worked out from this hour's rumour" {
   var game = Game(1)
   game.pass_lots(7)
 
@@ -198,7 +198,7 @@ test "a dealer who has paid for a promise stands by its bid" {
     """)
 }
 
-test "a dealer with nothing new to offer doesn't counter, and its bid can still be accepted" {
+test "a dealer with no new bid doesn't counter, and its bid can still be accepted" {
   var game = game_after("pass, buy 1 70, pass, sell 1 fen 38", seed: 16)
   expect game.enter("ask fen 37 100") == "Fen: \"No. You've had my last word.\""
   expect game.enter("accept fen").starts_with("""
@@ -226,7 +226,7 @@ test "a dealer whom a deal has made poorer counters with a bigger share" {
   expect game.enter("accept marta").starts_with("Sold to Marta for 80 + 40%!")
 }
 
-test "a dealer whom a deal has made poorer answers the player's bid with a bigger share" {
+test "a dealer whom a deal has made poorer raises against the player with a bigger share" {
   var game = game_after("accept fen, sell 1 marta 15")
   expect game.enter("bid 200 30").starts_with("""
     You bid 200 + 30%.
@@ -247,12 +247,12 @@ test "a lighter purse still limits a raise in cash, and the next lot starts afre
   expect shown.starts_with("Osip raises to 49 + 70%.\nSold to Marta for 135 + 50%!")
   expect shown.contains("Osip bids 49 + 55%.")
 
-  // Fen stood by 37 coins on lot 2, and now stakes half of the 37 that it has left.
+  // Fen stood by 37 coins on lot 2, and now bids half of the 37 that it has left.
   game = game_after("accept fen, sell 1 fen 38", seed: 8)
   expect game.enter("pass").contains("Fen bids 18 + 70%.")
 }
 
-test "a dealer whom a deal has made richer may offer more cash with a smaller share" {
+test "a dealer whom a deal has made richer may bid more cash with a smaller share" {
   var game = game_after("pass", seed: 154)
   expect game.enter("pass").contains("Marta bids 106 + 35%.")
   game.play_through("buy 2 48")

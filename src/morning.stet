@@ -1,7 +1,7 @@
-// The order of the day: every curio is offered once an hour, and then the collectors come.
+// The order of the day: each curio goes on the block once an hour, and then the collectors come.
 import random
 import ./auction { Auction }
-import ./bargaining { Answer, answer, counterparty, is_due_answer }
+import ./bargaining { Answer, answer_offer, counterparty, is_due_answer }
 import ./cast { Curio, Dealer }
 import ./chain { Bid, Coins }
 import ./collectors { Collector, sounds_alike, strangers_go_by_rumour }
@@ -247,9 +247,9 @@ pub fn Morning.propose(edit self, lot: Lot, deal: Deal, spare: Coins) -> (Answer
 
   curio = deal.promise.curio
   expected = @collector(curio).expected_by(counterparty(deal), lot.hour)
-  reply = answer(@market.chain(curio), expected, deal, spare)
-  if reply is not :agrees(_) { return (reply, none) }
-  (reply, @market.sell_promise(lot.hour, deal))
+  answer = answer_offer(@market.chain(curio), expected, deal, spare)
+  if answer is not :agrees(_) { return (answer, none) }
+  (answer, @market.sell_promise(lot.hour, deal))
 }
 
 // Each collector buys from whoever owns the curio.

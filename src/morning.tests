@@ -85,7 +85,7 @@ fn Morning.shown_for(self, lot: Lot, bids: [Bid]) -> List<Text> {
   screens.lot_opening(self, lot)
     + screens.survey(self, lot.hour)
     + screens.book(self, lot.hour)
-    + screens.offers(self, lot, bids)
+    + screens.opening_bids(self, lot, bids)
     + [screens.weighing(self, lot, Bid { bidder: :you, cash: 40, share: 50 })]
     + @promises().map(promise => screens.deal_weighing(self, lot.hour, Deal {
       promise,

@@ -17,7 +17,7 @@ pub type Action =
   | weigh
   | name_self
   | offer
-  | haggle  // This is an offer too, but any counter is then taken up (see Game.act).
+  | bargain  // This is an offer too, but any counter is then taken up (see Game.act).
   | take_price
 
 pub type Player { rng: Rng }
@@ -58,7 +58,7 @@ pub fn Player.line_for(edit self, action: Action, morning: Morning, auction: Auc
     :pass => "pass"
     :weigh => "weigh {@pick([cash, @up_to(Size.largest())])} {share}"
     :name_self => "{@pick(["accept you", "ask you 5 5", "sell 1 you 5"])}"
-    :offer | :haggle => {
+    :offer | :bargain => {
       promises = morning.promises()
       if promises.is_empty() { return "market" }
       promise = @pick(promises)

@@ -126,7 +126,7 @@ pub fn lot_opening(morning: Morning, lot: Lot) -> List<Text> {
 }
 
 // Lists the opening bids for the player's own curio, with what each would bring.
-pub fn offers(morning: Morning, lot: Lot, bids: [Bid]) -> List<Text> {
+pub fn opening_bids(morning: Morning, lot: Lot, bids: [Bid]) -> List<Text> {
   var lines = bids.map(bid => {
     "{bid.bidder.subject} bids {terms(bid)}, which leaves you {proceeds(morning, lot, bid)}."
   })
@@ -169,7 +169,7 @@ pub fn deal_weighing(morning: Morning, hour: Hour, deal: Deal) -> Text {
 }
 
 // Gives a dealer's answer to an offer, after the sale if it agreed.
-pub fn reply(deal: Deal, answer: Answer, sale: Sale?) -> List<Text> {
+pub fn dealer_answer(deal: Deal, answer: Answer, sale: Sale?) -> List<Text> {
   name = counterparty(deal).subject
   remark = match answer {
     :agrees(grounds) => "  {name} expects {grounds.noon_price} for the {deal.promise.curio.name}, and values the deal at {grounds.deal} against {grounds.no_deal} for no deal."

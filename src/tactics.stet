@@ -6,13 +6,13 @@ import ./valuation { bidder_gain }
 // If this is much higher, bids pile up at the top. If it's lower, the player outbids too easily.
 const top_share = 70
 
-// The share that a dealer likes to promise, and how much of its purse it stakes on one curio.
-data Habit { share: Percent, stake: Percent }
+// The share that a dealer likes to promise, and how much of its purse it will bid for one curio.
+data Habit { share: Percent, part_of_purse: Percent }
 
 table habit(dealer: Dealer) -> Habit {
-  :marta        => Habit { share: 10, stake: 90 }
-  :osip or :you => Habit { share: 30, stake: 70 }
-  :fen          => Habit { share: 50, stake: 50 }
+  :marta        => Habit { share: 10, part_of_purse: 90 }
+  :osip or :you => Habit { share: 30, part_of_purse: 70 }
+  :fen          => Habit { share: 50, part_of_purse: 50 }
 }
 
 // All that a dealer brings to an auction. `expected` is the collector's price, before fame.
@@ -26,7 +26,7 @@ fn is_raise(bid: Bid, standing: Bid?) -> Bool {
 // Returns the most generous new bid in the dealer's style that should still gain it `margin` coins.
 // It adds cash to its usual share, and promises more only when the cash runs out. A deal may have
 // lightened its purse, but it still has the cash in its standing bid.
-pub fn Bidder.offer(self, chain: Chain, margin: Coins, standing: Bid?) -> Bid? {
+pub fn Bidder.next_bid(self, chain: Chain, margin: Coins, standing: Bid?) -> Bid? {
   claim if result is some(bid) {
     bid.bidder == @dealer and bid.cash <= max(@purse, standing?.cash else 0)
   }
@@ -36,7 +36,7 @@ pub fn Bidder.offer(self, chain: Chain, margin: Coins, standing: Bid?) -> Bid? {
   }
 
   usual = habit(@dealer)
-  budget = max(@purse * usual.stake / 100, standing?.cash else 0)
+  budget = max(@purse * usual.part_of_purse / 100, standing?.cash else 0)
   var ladder = List<Bid>()
   for cash in 0..budget {
     ladder.push(Bid { bidder: @dealer, cash, share: usual.share })

@@ -51,7 +51,7 @@ fn check_off_the_block(promise: Promise, lot: Lot) {
 }
 
 fn Game.offers_left(self, hour: Hour) -> Int {
-  offers_per_hour - @offers.count(each => each == hour)
+  offers_per_hour - @offer_hours.count(each => each == hour)
 }
 
 fn Game.announce_offers(edit self, hour: Hour) {
@@ -64,7 +64,7 @@ fn Game.offer(edit self, take block: Block, offer: Offer) {
 
   // An answered offer uses one of the hour's, but no try, and the bids stand.
   claim if succeeds {
-    @offers == old @offers + [(old block).lot.hour]
+    @offer_hours == old @offer_hours + [(old block).lot.hour]
       and @morning.outcomes == (old @morning).outcomes
       and @block is some(after)
       and after.lot == (old block).lot
@@ -76,9 +76,9 @@ fn Game.offer(edit self, take block: Block, offer: Offer) {
 
   // The table has the deal that was offered at the price that the dealer named, if it named one.
   claim if succeeds {
-    last Morning.propose(_, _, offered, _) returned (reply, _)
+    last Morning.propose(_, _, offered, _) returned (answer, _)
       and @on_table
-        == if reply is :counters(named) { some(Deal { ..offered, price: named }) } else { none }
+        == if answer is :counters(named) { some(Deal { ..offered, price: named }) } else { none }
   }
 
   lot = block.lot
@@ -88,9 +88,9 @@ fn Game.offer(edit self, take block: Block, offer: Offer) {
   }
 
   (answer, sale) = @put_to_dealer(block, deal)
-  @offers.push(lot.hour)
+  @offer_hours.push(lot.hour)
   @on_table = if answer is :counters(price) { Deal { ..deal, price } } else { none }
-  @output += screens.reply(deal, answer, sale)
+  @output += screens.dealer_answer(deal, answer, sale)
   @announce_offers(lot.hour)
 }
 
@@ -111,7 +111,7 @@ spec fn Game.can_take(self, deal: Deal) -> Bool {
 // clear. Otherwise nothing has moved. Either way, the offers, the tries and the bids are the same.
 spec fn Game.has_taken_price(self, earlier: Game) -> Bool {
   sales = @morning.market.sales
-  @offers == earlier.offers
+  @offer_hours == earlier.offer_hours
     and @block?.lot == earlier.block?.lot
     and @block?.tries == earlier.block?.tries
     and @block?.auction.bids == earlier.block?.auction.bids
@@ -141,7 +141,7 @@ fn Game.take_price(edit self, take block: Block) {
     fail Refusal { message: "{counterparty(deal).subject} won't agree to {deal.price} now." }
   }
 
-  @output += screens.reply(deal, answer, sale)
+  @output += screens.dealer_answer(deal, answer, sale)
   @announce_offers(lot.hour)
 }
 
