@@ -3,7 +3,9 @@ import ./cast { Dealer }
 import ./chain { Bid, Chain, Coins, Percent }
 import ./market { Market }
 import ./tactics { Bidder }
-import ./valuation { Appraisal, appraise, bidder_gain, weighs, worth_of_keeping, worth_to_owner }
+import ./valuation {
+  Appraisal, appraise, bidder_gain, faith, weighs, worth_of_keeping, worth_to_owner,
+}
 
 // The gain that a rival holds out for in its first bid, and each time that it gives ground.
 const margins: List<Coins> = [40, 30, 21, 13, 6]
@@ -118,7 +120,8 @@ pub fn Auction.leader(self) -> Dealer? {
 
   appraisal = @appraisal()
   prove every at, each in appraisal.valuations {
-    each.now + each.at_noon * appraisal.faith / 100 == @worth_of(@bids[at])
+    each.prospect.now + each.prospect.at_noon * faith(appraisal.seller) / 100
+      == @worth_of(@bids[at])
   }
 
   appraisal.choice()?.bid.bidder

@@ -5,9 +5,7 @@ import ./cast { Dealer }
 import ./chain { Chain, Coins }
 import ./collectors { with_fame }
 import ./market { Deal, stands_on }
-import ./valuation {
-  Prospect, noon_price, value_deal, value_unsold, worth_of_deal, worth_of_no_deal,
-}
+import ./valuation { noon_price, value_deal, value_unsold, worth_of_deal, worth_of_no_deal }
 
 // What a dealer went by in agreeing. `noon_price` includes fame.
 pub data Grounds { noon_price: Coins, deal: Int, no_deal: Int }
@@ -63,11 +61,10 @@ fn grounds_to_agree(chain: Chain, expected: Coins, deal: Deal) -> Grounds? {
   claim if result is some(grounds) { are_true(grounds, chain, expected, deal) }
 
   dealer = counterparty(deal)
-  unsold = Prospect { now: 0, at_noon: value_unsold(chain, dealer, expected) }
   grounds = Grounds {
     noon_price: with_fame(expected, chain.resales()),
     deal: value_deal(copy chain, dealer, expected, deal).worth_to(dealer),
-    no_deal: unsold.worth_to(dealer),
+    no_deal: value_unsold(chain, dealer, expected).worth_to(dealer),
   }
 
   if grounds.deal > grounds.no_deal { grounds } else { none }

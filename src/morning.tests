@@ -56,9 +56,8 @@ test "a valuation at the true price is just what the market goes on to pay" (
     var after = copy morning.market
     _ = after.sell_to_collector(:vase, collector.pays_at_noon(after.chain(:vase).resales()))
     for dealer in Dealer.all {
-      worth = value_bid(copy before.chain(:vase), dealer, collector.pays_at_noon(0), bid).total()
-      spent = if dealer == bidder { bid.cash } else { 0 }
-      expect after.purse(dealer) == before.purse(dealer) + worth - spent
+      valuation = value_bid(copy before.chain(:vase), dealer, collector.pays_at_noon(0), bid)
+      expect after.purse(dealer) == before.purse(dealer) + valuation.prospect.total()
     }
   }
 }

@@ -7,7 +7,8 @@ import ./forecast { Forecast }
 import ./market { Deal, Hour, Sale, stands_on }
 import ./morning { Lot, Morning, Outcome, lot_count }
 import ./valuation {
-  Appraisal, bidder_gain, cut_if_unsold, deal_gain, value_bid, value_deal, value_unsold,
+  Appraisal, Prospect, bidder_gain, cut_if_unsold, deal_gain, faith, value_bid, value_deal,
+  value_unsold,
 }
 import ./wording { deal_terms, indented_table, obligation, payout, promises, terms }
 
@@ -104,7 +105,7 @@ pub fn book(morning: Morning, hour: Hour) -> List<Text> {
 
 fn takings_if_unsold(morning: Morning, curio: Curio, hour: Hour) -> Forecast {
   chain = morning.market.chain(curio)
-  Forecast(known_to_player(morning, curio, hour), price => value_unsold(chain, :you, price))
+  Forecast(known_to_player(morning, curio, hour), price => value_unsold(chain, :you, price).at_noon)
 }
 
 pub fn lot_opening(morning: Morning, lot: Lot) -> List<Text> {
@@ -140,8 +141,8 @@ pub fn opening_bids(morning: Morning, lot: Lot, bids: [Bid]) -> List<Text> {
 fn proceeds(morning: Morning, lot: Lot, bid: Bid) -> Text {
   chain = morning.market.chain(lot.curio)
   known = known_to_player(morning, lot.curio, lot.hour)
-  now = Forecast(known, price => value_bid(copy chain, :you, price, bid).now)
-  at_noon = Forecast(known, price => value_bid(copy chain, :you, price, bid).at_noon)
+  now = Forecast(known, price => value_bid(copy chain, :you, price, bid).prospect.now)
+  at_noon = Forecast(known, price => value_bid(copy chain, :you, price, bid).prospect.at_noon)
   "{now} now and {at_noon} at noon"
 }
 
@@ -191,38 +192,38 @@ pub fn hammer(outcome: Outcome) -> List<Text> {
 }
 
 pub fn reasons(lot: Lot, appraisal: Appraisal) -> List<Text> {
+  seller = appraisal.seller
   chosen = appraisal.choice()
   var rows: List<List<Text>> = [
     ["", "Bid", "Cash", "- Owed", "+ At noon", "- Owed", "- Doubt", "= Worth"],
   ]
   for each in appraisal.valuations {
     bid = each.bid
-    figures = [
-      bid.cash,
-      bid.cash - each.now,
-      each.promised,
-      each.promised - each.at_noon,
-      each.at_noon - appraisal.discounted(each.at_noon),
-      appraisal.worth(each),
-    ]
+    figures = working(seller, bid.cash, each.promised, each.prospect)
     rows.push(valuation_row(bid.bidder.subject, terms(bid), figures, chosen == each))
   }
 
   unsold = with_fame(appraisal.expected, appraisal.resales)
   resold = with_fame(appraisal.expected, appraisal.resales + 1)
-  reserve = appraisal.discounted(appraisal.keeping)
-  if_kept = [0, 0, unsold, unsold - appraisal.keeping, appraisal.keeping - reserve, reserve]
+  if_kept = working(seller, 0, unsold, appraisal.keeping)
   rows.push(valuation_row("Keep", "", if_kept, chosen is none))
 
-  seller = appraisal.seller.subject
+  name = seller.subject
   var lines: List<Text> = [
-    "Lot {lot.number}: {seller} expected the {lot.curio.name} to fetch {unsold} at noon, or {resold} if resold.",
+    "Lot {lot.number}: {name} expected the {lot.curio.name} to fetch {unsold} at noon, or {resold} if resold.",
   ]
   lines += indented_table(rows, [:left, :right, :right, :right, :right, :right, :right, :right])
   lines + [
-    "  \"Owed\" is what older promises would take, less what would come back to {seller}.",
-    "  \"Doubt\" is there because {seller} counts only {appraisal.faith}% of coins that aren't in hand.",
+    "  \"Owed\" is what older promises would take, less what would come back to {name}.",
+    "  \"Doubt\" is there because {name} counts only {faith(seller)}% of coins that aren't in hand.",
   ]
+}
+
+// Returns the figures that lead from the coins that reach a seller, now and at noon, to their
+// worth.
+fn working(seller: Dealer, cash: Coins, at_noon: Coins, prospect: Prospect) -> [Int; 6] {
+  worth = prospect.worth_to(seller)
+  [cash, cash - prospect.now, at_noon, at_noon - prospect.at_noon, prospect.total() - worth, worth]
 }
 
 fn valuation_row(name: Str, bid: Str, figures: [Int], is_chosen: Bool) -> List<Text> {

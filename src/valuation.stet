@@ -1,5 +1,6 @@
-// What a bid is worth to a dealer. Each figure comes from rehearsing the sale on a copy of the
-// chain, and then the collector's visit, so it counts every promise that the dealer owes or holds.
+// What a bid, a deal or leaving a curio alone is worth to a dealer. Each figure comes from
+// rehearsing any sale on a copy of the chain, and then the collector's visit, so it counts every
+// promise that the dealer owes or holds.
 //
 // `expected` is always the collector's price as the dealer expects it, before fame.
 import ./cast { Curio, Dealer }
@@ -10,14 +11,32 @@ import ./chain {
 import ./collectors { with_fame }
 import ./market { Deal, Hour, Market }
 
-pub data Valuation {
-  bid: Bid,
-  now: Int,         // This is the part of the cash that ends up with the dealer.
-  promised: Coins,  // The bidder would pass this on at noon.
-  at_noon: Int,     // This is the part of the collector's price that would end up with the dealer.
+// Where a choice about one curio leaves a dealer.
+pub data Prospect {
+  now: Int,      // This is the change in its purse, after anything that it pays as the buyer.
+  at_noon: Int,  // This is the part of the collector's price that would end up with it.
 }
 
-pub fn Valuation.total(self) -> Int { @now + @at_noon }
+pub fn Prospect.total(self) -> Int { @now + @at_noon }
+
+// How much of a coin at noon a dealer counts, in selling a curio or in a deal. If sellers counted
+// all of it, cash would be pointless, and every auction would be won by promising nine tenths of
+// the profit.
+pub table faith(dealer: Dealer) -> Percent {
+  :marta => 70
+  :osip  => 80
+  :fen   => 90
+  :you   => 100
+}
+
+pub fn Prospect.worth_to(self, dealer: Dealer) -> Int {
+  claim result == @now + @at_noon * faith(dealer) / 100
+
+  @now + @at_noon * faith(dealer) / 100
+}
+
+// A dealer's prospect if this bid wins. The bidder would pass on `promised` at noon.
+pub data Valuation { bid: Bid, promised: Coins, prospect: Prospect }
 
 // What a collector pays, by the rules of the game.
 pub spec fn noon_price(expected: Int, resales: Int) -> Int { expected + 20 * resales }
@@ -31,9 +50,14 @@ pub spec fn is_true_value(
   expected: Int,
 ) -> Bool {
   bid = valuation.bid
-  valuation.now == due_to(dealer, chain.stakes, 0, bid.cash)
+  valuation.prospect.now == change_from_bid(chain, dealer, bid)
     and valuation.promised == promised_by(bid, noon_price(expected, chain.stakes.size))
-    and valuation.at_noon == due_at_noon(chain, dealer, expected, bid)
+    and valuation.prospect.at_noon == due_at_noon(chain, dealer, expected, bid)
+}
+
+// What the promises leave the dealer of a bid's cash, less the cash if it's the bidder.
+spec fn change_from_bid(chain: Chain, dealer: Dealer, bid: Bid) -> Int {
+  due_to(dealer, chain.stakes, 0, bid.cash) - if dealer == bid.bidder { bid.cash } else { 0 }
 }
 
 spec fn promised_by(bid: Bid, price: Int) -> Int { max(price - bid.cash, 0) * bid.share / 100 }
@@ -73,11 +97,11 @@ pub fn value_bid(take chain: Chain, dealer: Dealer, expected: Coins, bid: Bid) -
     later[later.size - 1].cut,
     now.size,
   )
+  spent = if dealer == bid.bidder { bid.cash } else { 0 }
   Valuation {
     bid,
-    now: kept_by(now, dealer),
     promised: later[later.size - 1].cut,
-    at_noon: kept_by(later, dealer),
+    prospect: Prospect { now: kept_by(now, dealer) - spent, at_noon: kept_by(later, dealer) },
   }
 }
 
@@ -94,20 +118,19 @@ pub fn pays_as_valued(
   claim result
 
   if not market.can_bid(curio, bid) or market.is_collected(curio) { return true }
-  valuation = value_bid(copy market.chain(curio), dealer, price, bid)
+  prospect = value_bid(copy market.chain(curio), dealer, price, bid).prospect
   before = market.purse(dealer)
-  sale = market.sell(hour, curio, bid)
-  gained_now = market.purse(dealer) - before + sale.paid_by(dealer)
+  _ = market.sell(hour, curio, bid)
   before_noon = market.purse(dealer)
   _ = market.sell_to_collector(curio, with_fame(price, market.chain(curio).resales()))
-  gained_now == valuation.now and market.purse(dealer) - before_noon == valuation.at_noon
+  before_noon - before == prospect.now and market.purse(dealer) - before_noon == prospect.at_noon
 }
 
-// Returns what the dealer gets if the curio stays where it is until noon.
-pub fn value_unsold(chain: Chain, dealer: Dealer, expected: Coins) -> Int {
-  claim result == due_if_unsold(chain, dealer, expected)
+// Returns where the dealer is left if the curio stays where it is until noon.
+pub fn value_unsold(chain: Chain, dealer: Dealer, expected: Coins) -> Prospect {
+  claim result.now == 0 and result.at_noon == due_if_unsold(chain, dealer, expected)
 
-  kept_by(noon_payments(chain, expected), dealer)
+  Prospect { now: 0, at_noon: kept_by(noon_payments(chain, expected), dealer) }
 }
 
 // Returns what the promise at this place takes if the curio stays where it is until noon.
@@ -117,12 +140,9 @@ pub fn cut_if_unsold(chain: Chain, place: Size, expected: Coins) -> Coins {
 
 // Returns how much better off the bidder is by winning than if the curio stays unsold.
 pub fn bidder_gain(chain: Chain, expected: Coins, bid: Bid) -> Int {
-  won = value_bid(chain, bid.bidder, expected, bid).total() - bid.cash
-  won - value_unsold(chain, bid.bidder, expected)
+  won = value_bid(chain, bid.bidder, expected, bid).prospect
+  won.total() - value_unsold(chain, bid.bidder, expected).total()
 }
-
-// The change in a dealer's purse now, and all that it would keep from the curio at noon.
-pub data Prospect { now: Int, at_noon: Int }
 
 // What the promises leave the dealer of a deal's price, less the price if it's the buyer.
 pub spec fn change_from_deal(chain: Chain, dealer: Dealer, deal: Deal) -> Int {
@@ -156,7 +176,7 @@ pub fn value_deal(take chain: Chain, dealer: Dealer, expected: Coins, deal: Deal
   spent = if dealer == deal.buyer { deal.price } else { 0 }
   Prospect {
     now: kept_by(payments, dealer) - spent,
-    at_noon: value_unsold(chain, dealer, expected),
+    at_noon: value_unsold(chain, dealer, expected).at_noon,
   }
 }
 
@@ -197,21 +217,9 @@ pub fn deal_gain(chain: Chain, dealer: Dealer, expected: Coins, deal: Deal) -> I
       + due_if_dealt(chain, dealer, expected, deal)
       - due_if_unsold(chain, dealer, expected)
 
-  prospect = value_deal(chain, dealer, expected, deal)
-  prospect.now + prospect.at_noon - value_unsold(chain, dealer, expected)
+  dealt = value_deal(chain, dealer, expected, deal)
+  dealt.total() - value_unsold(chain, dealer, expected).total()
 }
-
-// How much of a coin at noon a dealer counts, in selling a curio or in a deal. If sellers counted
-// all of it, cash would be pointless, and every auction would be won by promising nine tenths of
-// the profit.
-table faith(seller: Dealer) -> Percent {
-  :marta => 70
-  :osip  => 80
-  :fen   => 90
-  :you   => 100
-}
-
-pub fn Prospect.worth_to(self, dealer: Dealer) -> Int { @now + @at_noon * faith(dealer) / 100 }
 
 pub spec fn worth_of_deal(chain: Chain, dealer: Dealer, expected: Int, deal: Deal) -> Int {
   change_from_deal(chain, dealer, deal)
@@ -226,7 +234,7 @@ pub spec fn worth_of_no_deal(chain: Chain, dealer: Dealer, expected: Int) -> Int
 pub spec fn worth_to_owner(chain: Chain, expected: Int, bid: Bid) -> Int {
   owner = chain.owner()
   at_noon = due_at_noon(chain, owner, expected, bid)
-  due_to(owner, chain.stakes, 0, bid.cash) + at_noon * faith(owner) / 100
+  change_from_bid(chain, owner, bid) + at_noon * faith(owner) / 100
 }
 
 pub spec fn worth_of_keeping(chain: Chain, expected: Int) -> Int {
@@ -238,8 +246,7 @@ pub data Appraisal {
   seller: Dealer,
   expected: Coins,
   resales: Size,
-  faith: Percent,
-  keeping: Int,
+  keeping: Prospect,
   valuations: List<Valuation>,
 }
 
@@ -248,8 +255,8 @@ pub spec fn weighs(appraisal: Appraisal, chain: Chain, expected: Int, bids: [Bid
   appraisal.seller == chain.owner()
     and appraisal.expected == expected
     and appraisal.resales == chain.stakes.size - 1
-    and appraisal.faith == faith(appraisal.seller)
-    and appraisal.keeping == due_if_unsold(chain, appraisal.seller, expected)
+    and appraisal.keeping.now == 0
+    and appraisal.keeping.at_noon == due_if_unsold(chain, appraisal.seller, expected)
     and appraisal.valuations.size == bids.size
     and every at, valuation in appraisal.valuations {
       valuation.bid == bids[at] and is_true_value(valuation, chain, appraisal.seller, expected)
@@ -264,25 +271,18 @@ pub fn appraise(chain: Chain, expected: Coins, bids: [Bid]) -> Appraisal {
     seller,
     expected,
     resales: chain.resales(),
-    faith: faith(seller),
     keeping: value_unsold(chain, seller, expected),
     valuations: bids.map(bid => value_bid(copy chain, seller, expected, bid)),
   }
 }
 
-// Returns what the seller thinks coins at noon are worth now.
-pub fn Appraisal.discounted(self, at_noon: Int) -> Int { at_noon * @faith / 100 }
-
-pub fn Appraisal.worth(self, valuation: Valuation) -> Int {
-  claim result == valuation.now + valuation.at_noon * @faith / 100
-
-  valuation.now + @discounted(valuation.at_noon)
-}
+fn Appraisal.worth(self, valuation: Valuation) -> Int { valuation.prospect.worth_to(@seller) }
 
 // Returns the bid to accept, or none if keeping the curio beats them all. The earlier bid wins a
 // tie.
 pub fn Appraisal.choice(self) -> Valuation? {
-  claim (result is none) == every other in @valuations { @worth(other) < @keeping * @faith / 100 }
+  spec reserve = @keeping.now + @keeping.at_noon * faith(@seller) / 100
+  claim (result is none) == every other in @valuations { @worth(other) < reserve }
   claim if result is some(chosen) {
     @valuations.has(chosen) and every other in @valuations { @worth(other) <= @worth(chosen) }
   }
@@ -292,5 +292,5 @@ pub fn Appraisal.choice(self) -> Valuation? {
   }
 
   best = try @valuations.max_by(valuation => @worth(valuation))
-  if @worth(best) >= @discounted(@keeping) { best } else { none }
+  if @worth(best) >= @keeping.worth_to(@seller) { best } else { none }
 }

@@ -10,10 +10,10 @@ fn owing_marta() -> Chain {
 
 test "a seller counts what older promises take, now and at noon" {
   appraisal = appraise(owing_marta(), 120, [all_cash, big_share])
-  expect appraisal.keeping == 90
+  expect appraisal.keeping == Prospect { now: 0, at_noon: 90 }
   expect appraisal.valuations == [
-    Valuation { bid: all_cash, now: 80, promised: 0, at_noon: 0 },
-    Valuation { bid: big_share, now: 50, promised: 80, at_noon: 40 },
+    Valuation { bid: all_cash, promised: 0, prospect: Prospect { now: 80, at_noon: 0 } },
+    Valuation { bid: big_share, promised: 80, prospect: Prospect { now: 50, at_noon: 40 } },
   ]
 }
 
@@ -39,12 +39,14 @@ test "an older stake of the dealer's own counts, whether buying or selling" {
   buy_back = Bid { bidder: :marta, cash: 100, share: 50 }
 
   // She gets 30 of her 100 back, and 145 of the 160 at noon. Without buying she'd get 50.
+  expect value_bid(copy chain, :marta, 120, buy_back).prospect
+    == Prospect { now: -70, at_noon: 145 }
   expect bidder_gain(chain, 120, buy_back) == 25
 
   _ = chain.sell(buy_back)
 
   // Of her profit of 20 she owes Osip 10, and he owes her 5 of that.
-  expect value_bid(chain, :marta, 120, all_cash).now == 115
+  expect value_bid(chain, :marta, 120, all_cash).prospect.now == 115
 }
 
 test "each seller has its own faith in coins that come at noon" {
