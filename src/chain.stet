@@ -8,20 +8,22 @@ pub type Percent = Int where 0 <= it <= 100
 // Cash now, and a share of whatever profit the bidder goes on to make on the curio.
 pub data Bid { bidder: Dealer, cash: Coins, share: Percent }
 
-// One spell of ownership. A dealer who buys a curio back has two stakes, with separate accounts.
+// One spell of ownership, and the whole of the promise that it began with. A dealer who buys a
+// curio back has two stakes, with separate accounts.
 pub type Stake {
   pub readonly dealer: Dealer,
   pub readonly cost: Coins,
-  pub readonly share: Percent,  // This is promised to the owner before.
   pub readonly received: Total = 0,
-  pub readonly passed_on: Total = 0,
-  pub readonly is_released: Bool = false,  // The dealer has bought its own promise, which ended it.
 
-  // Whoever last bought the next owner's promise. It's paid in this stake's place from then on.
-  pub readonly later_holder: Dealer? = none,
+  pub readonly share: Percent,             // This is what the dealer promised of its profit.
+  pub readonly passed_on: Total = 0,       // This is all that the promise has taken so far.
+  pub readonly bought_by: Dealer? = none,  // This is whoever last bought the promise, if anyone.
 }
   // Over any number of payments, nobody gives up more than the promised part of a real profit.
   claim @passed_on * 100 <= @share * max(@received - @cost, 0)
+
+// A promise ends when its own payer buys it.
+fn Stake.has_ended_promise(self) -> Bool { @bought_by == @dealer }
 
 // What happened to the part of a price that reached one stake.
 pub data Payment {
@@ -34,13 +36,13 @@ pub data Payment {
 }
 
 spec fn share_in_force(stake: Stake) -> Int {
-  if stake.is_released { 0 } else { stake.share }
+  if stake.bought_by == stake.dealer { 0 } else { stake.share }
 }
 
 // The rule for one payment: costs are made up first, and the cut of the rest is rounded down. A
-// later holder keeps it whole.
-pub spec fn follows_promise(payment: Payment, stake: Stake) -> Bool {
-  if stake.later_holder is some(holder) {
+// later holder who is paid in the stake's place keeps it whole.
+pub spec fn follows_promise(payment: Payment, stake: Stake, later_holder: Dealer?) -> Bool {
+  if later_holder is some(holder) {
     return payment.dealer == holder
       and payment.share == 0
       and payment.cut == 0
@@ -58,35 +60,31 @@ pub spec fn follows_promise(payment: Payment, stake: Stake) -> Bool {
 
 // A payment goes into a stake's accounts, unless a later holder took it, and leaves its terms
 // alone.
-pub spec fn is_booked(payment: Payment, before: Stake, after: Stake) -> Bool {
+pub spec fn is_booked(
+  payment: Payment,
+  before: Stake,
+  after: Stake,
+  later_holder: Dealer?,
+) -> Bool {
   after.dealer == before.dealer
     and after.cost == before.cost
     and after.share == before.share
-    and after.received
-      == before.received + if before.later_holder is none { payment.received } else { 0 }
+    and after.received == before.received + if later_holder is none { payment.received } else { 0 }
     and after.passed_on == before.passed_on + payment.cut
 }
-
-// Neither the promise that the stake made, nor the one that it was given, has changed hands.
-pub spec fn is_untraded(before: Stake, after: Stake) -> Bool {
-  after.is_released == before.is_released and after.later_holder == before.later_holder
-}
-
-// Returns the dealer who gets the coins that reach this stake.
-pub fn Stake.payee(self) -> Dealer { @later_holder else @dealer }
 
 // Returns how much of its cost the stake has yet to make back.
 pub fn Stake.shortfall(self) -> Coins { max(@cost - @received, 0) }
 
-fn Stake.receive(edit self, amount: Coins) -> Payment {
-  claim result.received == amount and follows_promise(result, old self)
-  claim is_booked(result, old self, self) and is_untraded(old self, self)
+fn Stake.receive(edit self, amount: Coins, later_holder: Dealer?) -> Payment {
+  claim result.received == amount and follows_promise(result, old self, later_holder)
+  claim is_booked(result, old self, self, later_holder) and @bought_by == old @bought_by
 
-  if @later_holder is some(holder) {
+  if later_holder is some(holder) {
     return Payment { dealer: holder, received: amount, profit: 0, share: 0, cut: 0, kept: amount }
   }
 
-  share: Percent = if @is_released { 0 } else { @share }
+  share: Percent = if @has_ended_promise() { 0 } else { @share }
   profit = max(amount - @shortfall(), 0)
   cut = profit * share / 100
   @received += amount
@@ -94,24 +92,21 @@ fn Stake.receive(edit self, amount: Coins) -> Payment {
   Payment { dealer: @dealer, received: amount, profit, share, cut, kept: amount - cut }
 }
 
-// Everyone who has owned a curio, oldest first. A promise goes by the place of the stake that made
-// it.
+// Everyone who has owned a curio, oldest first. A promise's `place` is that of the stake that made
+// it. Its cuts go to the stake before, which is its first holder, until someone buys it.
 pub type Chain { pub readonly stakes: List<Stake> }
   // The first owner has promised nothing, so no coin falls off the end.
   claim @stakes.size > 0 and @stakes[0].share == 0
   // No seller is short of the cash that it sold for, or of anything that its buyer passed on while
   // it's the first holder.
-  claim every at in 1..@stakes.size {
-    seller = @stakes[at - 1]
-    seller.received
-      >= @stakes[at].cost + if seller.later_holder is none { @stakes[at].passed_on } else { 0 }
+  claim every place in 1..@stakes.size {
+    buyer = @stakes[place]
+    @stakes[place - 1].received
+      >= buyer.cost + if buyer.bought_by is none { buyer.passed_on } else { 0 }
   }
-  // A price for the curio itself always goes to its owner.
-  claim @stakes[@stakes.size - 1].later_holder is none
-  // A promise has ended if its payer has bought it, and not otherwise.
-  claim every at in 1..@stakes.size {
-    @stakes[at].is_released == (@stakes[at - 1].later_holder == @stakes[at].dealer)
-  }
+
+// Whoever has bought the promise that was made to the stake at `at`, and is paid in its place.
+pub spec fn paid_in_place_of(stakes: [Stake], at: Int) -> Dealer? { stakes.get(at + 1)?.bought_by }
 
 // The rule for a whole price: the seller gets it, and each older stake gets the next one's cut.
 pub spec fn goes_down(payments: [Payment], price: Int) -> Bool {
@@ -126,8 +121,9 @@ pub spec fn is_paid_out(payments: [Payment], price: Int, before: Chain, after: C
   payments.size <= before.stakes.size <= after.stakes.size
     and goes_down(payments, price)
     and every at, payment in payments {
-      follows_promise(payment, before.stakes[at])
-        and is_booked(payment, before.stakes[at], after.stakes[at])
+      later_holder = paid_in_place_of(before.stakes, at)
+      follows_promise(payment, before.stakes[at], later_holder)
+        and is_booked(payment, before.stakes[at], after.stakes[at], later_holder)
     }
 }
 
@@ -135,7 +131,7 @@ pub spec fn is_paid_out(payments: [Payment], price: Int, before: Chain, after: C
 pub spec fn honours(payments: [Payment], price: Int, before: Chain, after: Chain) -> Bool {
   payments.size == before.stakes.size
     and is_paid_out(payments, price, before, after)
-    and every at, stake in before.stakes { is_untraded(stake, after.stakes[at]) }
+    and every at, stake in before.stakes { after.stakes[at].bought_by == stake.bought_by }
 }
 
 pub spec fn has_terms(stake: Stake, bid: Bid) -> Bool {
@@ -148,12 +144,11 @@ pub spec fn is_bound_by(chain: Chain, bid: Bid) -> Bool {
     and has_terms(stake, bid)
     and stake.received == 0
     and stake.passed_on == 0
-    and not stake.is_released
+    and stake.bought_by is none
 }
 
 // The rule for a cut again, for a stake that has had `earlier` coins more than its accounts show.
 pub spec fn cut_of(stake: Stake, earlier: Int, amount: Int) -> Int {
-  if stake.later_holder is not none { return 0 }
   ahead = stake.received + earlier - stake.cost
   (max(ahead + amount, 0) - max(ahead, 0)) * share_in_force(stake) / 100
 }
@@ -165,8 +160,28 @@ pub spec fn due_to(dealer: Dealer, stakes: [Stake], earlier: Int, amount: Int) -
 
   newest = stakes.last() else return 0
   cut = cut_of(newest, earlier, amount)
-  from_older = due_to(dealer, stakes[..stakes.size - 1], cut_of(newest, 0, earlier), cut)
-  if newest.payee() == dealer { from_older + amount - cut } else { from_older }
+  of_cut = match newest.bought_by {
+    some(holder) => if holder == dealer { cut } else { 0 }
+    none => due_to(dealer, stakes[..stakes.size - 1], cut_of(newest, 0, earlier), cut)
+  }
+
+  if newest.dealer == dealer { of_cut + amount - cut } else { of_cut }
+}
+
+// The same for coins that are paid to the holder of the promise at `place`. Past the newest
+// promise, they're paid to the owner.
+pub spec fn due_through(
+  dealer: Dealer,
+  stakes: [Stake],
+  place: Size,
+  earlier: Int,
+  amount: Int,
+) -> Int {
+  if stakes.get(place)?.bought_by is some(holder) {
+    return if holder == dealer { amount } else { 0 }
+  }
+
+  due_to(dealer, stakes[..min(place, stakes.size)], earlier, amount)
 }
 
 // Payments that honour a chain give a dealer its due, and leave it due the right part of a later
@@ -178,15 +193,18 @@ pub proof fn pays_what_is_due(
   after: Chain,
   dealer: Dealer,
   later: Int,
-  count: Int,
+  count: Size,
 ) {
   require is_paid_out(payments, price, before, after) and 1 <= count <= payments.size
-  require every at in 0..payments.size { is_untraded(before.stakes[at], after.stakes[at]) }
+  require every at in 0..=payments.size {
+    after.stakes.get(at)?.bought_by == before.stakes.get(at)?.bought_by
+  }
+
   decreases count
   claim takings(payments[..count], dealer)
-    == due_to(dealer, before.stakes[..count], 0, payments[count - 1].received)
-  claim due_to(dealer, after.stakes[..count], 0, later)
-    == due_to(dealer, before.stakes[..count], payments[count - 1].received, later)
+    == due_through(dealer, before.stakes, count, 0, payments[count - 1].received)
+  claim due_through(dealer, after.stakes, count, 0, later)
+    == due_through(dealer, before.stakes, count, payments[count - 1].received, later)
 
   at = count - 1
   if at > 0 {
@@ -209,20 +227,24 @@ pub spec fn due_after_deal(
 
   newest = stakes[stakes.size - 1]
   cut = cut_of(newest, 0, amount)
-  from_older = due_after_deal(dealer, stakes[..stakes.size - 1], place, buyer, cut)
-  if newest.payee() == dealer { from_older + amount - cut } else { from_older }
+  of_cut = if stakes.size - 1 > place and newest.bought_by is some(holder) {
+    if holder == dealer { cut } else { 0 }
+  } else {
+    due_after_deal(dealer, stakes[..stakes.size - 1], place, buyer, cut)
+  }
+
+  if newest.dealer == dealer { of_cut + amount - cut } else { of_cut }
 }
 
-// The buyer has the promise at `place`, which has ended if it's the buyer's own. Nothing else about
-// it has changed, nor has any newer stake, or any older promise's holder.
+// The promise at `place` hadn't ended, and the buyer has it. Nothing else about it has changed, nor
+// has any newer stake, or any older promise's holder.
 pub spec fn is_handed_over(before: Chain, after: Chain, place: Size, buyer: Dealer) -> Bool {
   1 <= place < before.stakes.size
     and after.stakes.size == before.stakes.size
-    and not before.stakes[place].is_released
+    and before.stakes[place].bought_by != before.stakes[place].dealer
     and every at, stake in after.stakes {
       was = before.stakes[at]
-      stake.later_holder == (if at == place - 1 { some(buyer) } else { was.later_holder })
-        and stake.is_released == (if at == place { buyer == was.dealer } else { was.is_released })
+      stake.bought_by == (if at == place { some(buyer) } else { was.bought_by })
         and stake.dealer == was.dealer
         and stake.cost == was.cost
         and stake.share == was.share
@@ -272,11 +294,14 @@ pub fn Chain.owner(self) -> Dealer { @stakes[@stakes.size - 1].dealer }
 
 pub fn Chain.resales(self) -> Size { @stakes.size - 1 }
 
+// Returns the stake of the seller that the promise at this place was made to.
+pub fn Chain.first_holder(self, place: Size) -> read Stake { @stakes[place - 1] }
+
 // Returns who holds the promise at this place, or none if no such promise stands.
 pub fn Chain.holder(self, place: Size) -> Dealer? {
   // Every promise has one holder until it ends: the seller, or else whoever bought it last.
   claim if 1 <= place < @stakes.size {
-    later = @stakes[place - 1].later_holder
+    later = @stakes[place].bought_by
     if later == @stakes[place].dealer {
       result is none
     } else {
@@ -286,8 +311,8 @@ pub fn Chain.holder(self, place: Size) -> Dealer? {
     result is none
   }
 
-  if not (1 <= place < @stakes.size) or @stakes[place].is_released { return none }
-  @stakes[place - 1].payee()
+  if not (1 <= place < @stakes.size) or @stakes[place].has_ended_promise() { return none }
+  @stakes[place].bought_by else @first_holder(place).dealer
 }
 
 // Pays a price to the owner, and each cut to its promise's holder. Returns a payment for each
@@ -298,6 +323,9 @@ pub fn Chain.pay(edit self, price: Coins) -> List<Payment> {
   claim every dealer: Dealer {
     takings(result, dealer) == due_to(dealer, old @stakes, 0, price)
   }
+
+  // A price for the curio itself always goes to its owner.
+  claim result[result.size - 1].dealer == @owner()
 
   // No share is owed on a loss.
   claim every at, stake in @stakes {
@@ -313,28 +341,34 @@ fn Chain.pay_oldest(edit self, count: Size, price: Coins) -> List<Payment> {
   claim result.size == count and result.sum(payment => payment.kept) == price
   claim is_paid_out(result, price, old self, self) and @stakes.size == (old @stakes).size
   claim every at, stake in old @stakes {
-    is_untraded(stake, @stakes[at]) and if at >= count { @stakes[at] == stake }
+    @stakes[at].bought_by == stake.bought_by and if at >= count { @stakes[at] == stake }
   }
 
   claim every dealer: Dealer {
-    takings(result, dealer) == due_to(dealer, (old @stakes)[..count], 0, price)
+    takings(result, dealer) == due_through(dealer, old @stakes, count, 0, price)
   } by {
     pays_what_is_due(result, price, old self, self, dealer, 0, count)
   }
 
-  var payments = List<Payment>(), amount = price
+  var payments = List<Payment>(), amount = price, later_holder = @stakes.get(count)?.bought_by
+  payments.reserve(count)  // A dealer rehearses a sale for each bid that it considers.
   for at in reverse 0..count {
+    invariant later_holder == (old @stakes).get(at)?.bought_by
     invariant payments.sum(payment => payment.kept) + amount == price
     invariant amount == if payments.is_empty() { price } else { payments[0].cut }
     invariant if payments.last() is some(newest) { newest.received == price }
     invariant every i in at..count {
-      follows_promise(payments[i - at], (old @stakes)[i])
-        and is_booked(payments[i - at], (old @stakes)[i], @stakes[i])
-        and is_untraded((old @stakes)[i], @stakes[i])
+      instead = paid_in_place_of(old @stakes, i)
+      follows_promise(payments[i - at], (old @stakes)[i], instead)
+        and is_booked(payments[i - at], (old @stakes)[i], @stakes[i], instead)
+        and @stakes[i].bought_by == (old @stakes)[i].bought_by
     }
 
-    payment = @stakes[at].receive(amount)
+    payment = @stakes[at].receive(amount, later_holder)
+
+    // The cut goes on to whoever has bought this stake's promise, or else to the stake before.
     amount = payment.cut
+    later_holder = @stakes[at].bought_by
     payments.insert(0, payment)
   }
 
@@ -362,12 +396,11 @@ pub fn Chain.sell_promise(edit self, place: Size, buyer: Dealer, price: Coins) -
   claim is_paid_out(result, price, old self, self) and is_handed_over(old self, self, place, buyer)
   claim (old self).holder(place) == result[place - 1].dealer
   claim every dealer: Dealer {
-    takings(result, dealer) == due_to(dealer, (old @stakes)[..place], 0, price)
+    takings(result, dealer) == due_through(dealer, old @stakes, place, 0, price)
   }
 
   payments = @pay_oldest(place, price)
-  @stakes[place - 1].later_holder = buyer
-  @stakes[place].is_released = buyer == @stakes[place].dealer
+  @stakes[place].bought_by = buyer
   payments
 }
 

@@ -1,8 +1,8 @@
 // The purses, the curios and the ledger. Coins only move here.
 import ./cast { Curio, Dealer }
 import ./chain {
-  Bid, Chain, Coins, Payment, Stake, due_to, goes_down, has_terms, honours, is_bound_by,
-  is_handed_over, is_paid_out, takings,
+  Bid, Chain, Coins, Payment, Stake, due_through, goes_down, has_terms, honours, is_bound_by,
+  is_handed_over, is_paid_out, paid_in_place_of, takings,
 }
 
 pub const starting_purse = 150
@@ -11,7 +11,7 @@ pub type Hour = Int where 8 <= it <= 12
 pub const opening: Hour = 8
 pub const noon: Hour = 12
 
-// `number` is the lot that made the promise, and `place` is where it is in the curio's chain.
+// `number` is the lot that made the promise, and `place` is its payer's stake in the curio's chain.
 pub data Promise { number: Size, curio: Curio, place: Size, payer: Dealer, holder: Dealer }
 
 // The sale of a promise by its holder.
@@ -70,12 +70,10 @@ spec fn last_buyer(sales: [Sale], curio: Curio, place: Int) -> Dealer? {
   last_buyer(sales[..sales.size - 1], curio, place)
 }
 
-// If coins that reach the player's stake go to the player, they're subject to its share. Only a
-// later holder escapes that (see follows_promise).
-spec fn binds_player(stake: Stake) -> Bool {
-  if stake.dealer == :you and stake.payee() == :you {
-    stake.later_holder is none or stake.share == 0
-  }
+// The player isn't the later holder of a promise that it first held, unless it had promised 0% of
+// that spell of ownership. A later holder keeps the cuts whole (see follows_promise).
+spec fn binds_player(first_holder: Stake, later_holder: Dealer?) -> Bool {
+  if first_holder.dealer == :you and later_holder == :you { first_holder.share == 0 }
 }
 
 pub type Market { purses: [Coins; 4], chains: [Chain; 4], pub readonly sales: List<Sale> = [] }
@@ -90,13 +88,14 @@ pub type Market { purses: [Coins; 4], chains: [Chain; 4], pub readonly sales: Li
   // A promise changes hands only by a deal in the ledger, and stays with the last one's buyer.
   claim every curio: Curio {
     every place: Size {
-      last_buyer(@sales, curio, place + 1) == @chains[Int(curio)].stakes.get(place)?.later_holder
+      last_buyer(@sales, curio, place) == @chains[Int(curio)].stakes.get(place)?.bought_by
     }
   }
   // No run of deals leaves the player with the coins from a spell of ownership, but without the
   // share that was promised of them.
   claim every curio: Curio {
-    every stake in @chains[Int(curio)].stakes { binds_player(stake) }
+    stakes = @chains[Int(curio)].stakes
+    every at, stake in stakes { binds_player(stake, paid_in_place_of(stakes, at)) }
   }
   // The ledger explains every coin in every purse.
   claim every dealer: Dealer {
@@ -185,7 +184,7 @@ pub spec fn stands_on(promise: Promise, chain: Chain) -> Bool {
 // Returns whether the player is buying back a promise that it first held, in a spell that began
 // with a promise above 0%. As a later holder, it would keep the cuts whole.
 pub fn Market.would_free_player(self, deal: Deal) -> Bool {
-  first_holder = @chain(deal.promise.curio).stakes[deal.promise.place - 1]
+  first_holder = @chain(deal.promise.curio).first_holder(deal.promise.place)
   deal.buyer == :you and first_holder.dealer == :you and first_holder.share > 0
 }
 
@@ -207,7 +206,7 @@ pub fn Market.sell_promise(edit self, hour: Hour, deal: Deal) -> Sale {
   claim is_handed_over((old self).chain(curio), @chain(curio), deal.promise.place, deal.buyer)
   claim every dealer: Dealer {
     takings(result.payments, dealer)
-      == due_to(dealer, (old self).chain(curio).stakes[..deal.promise.place], 0, deal.price)
+      == due_through(dealer, (old self).chain(curio).stakes, deal.promise.place, 0, deal.price)
   }
 
   claim every dealer: Dealer {

@@ -5,8 +5,8 @@
 // `expected` is always the collector's price as the dealer expects it, before fame.
 import ./cast { Curio, Dealer }
 import ./chain {
-  Bid, Chain, Coins, Payment, Percent, buyer_gets_the_same_cut, due_after_deal, due_to, kept_by,
-  pays_what_is_due, takings,
+  Bid, Chain, Coins, Payment, Percent, buyer_gets_the_same_cut, due_after_deal, due_through, due_to,
+  kept_by, pays_what_is_due, takings,
 }
 import ./collectors { with_fame }
 import ./market { Deal, Hour, Market }
@@ -146,9 +146,8 @@ pub fn bidder_gain(chain: Chain, expected: Coins, bid: Bid) -> Int {
 
 // What the promises leave the dealer of a deal's price, less the price if it's the buyer.
 pub spec fn change_from_deal(chain: Chain, dealer: Dealer, deal: Deal) -> Int {
-  if deal.promise.place > chain.stakes.size { return 0 }
   spent = if dealer == deal.buyer { deal.price } else { 0 }
-  due_to(dealer, chain.stakes[..deal.promise.place], 0, deal.price) - spent
+  due_through(dealer, chain.stakes, deal.promise.place, 0, deal.price) - spent
 }
 
 // What the promises leave the dealer after a deal, if the curio then stays where it is until noon.
