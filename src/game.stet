@@ -113,7 +113,7 @@ fn Game.obey(edit self, line: Str) {
   }
 }
 
-// A move works on a copy of the block, and either puts that back or opens the next lot.
+// A move works on a copy of the block. If it changes that, it puts it back or opens the next lot.
 fn Game.play(edit self, move: Move) {
   proved require if move is :bid(bid) { bid.bidder == :you }
   claim @follows_from(old self, move)

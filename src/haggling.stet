@@ -243,6 +243,9 @@ fn Game.let_seller_choose(edit self, take block: Block) {
   announced = copy block.auction.bids
   block.auction.bid_out()
   @announce_bids(block.auction, announced)
+
+  // Only the lot that's due may be on the block (see Game's first claim). That has to hold when
+  // move_on is called, which is after this lot closes and before the next one opens.
   @block = none
   outcome = @morning.close_by_appraisal(block.lot, block.auction)
   prove outcome.appraisal is some(appraisal)
@@ -256,7 +259,7 @@ fn Game.close_own(edit self, lot: Lot, accepted: Bid?) {
   claim @remembers(old self) and @morning.outcomes.size == lot.number
   claim @bid_on_record(lot) is none and @keeps_price_until_resale(old self)
 
-  @block = none
+  @block = none  // A closed lot can't stay on the block, as in let_seller_choose.
   outcome = @morning.close_by_player(lot, accepted)
   @move_on(outcome)
 }

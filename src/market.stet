@@ -128,7 +128,6 @@ pub fn Market.can_bid(self, curio: Curio, bid: Bid) -> Bool {
 }
 
 pub fn Market.sell(edit self, hour: Hour, curio: Curio, bid: Bid) -> Sale {
-  require @can_bid(curio, bid) and not @is_collected(curio)
   proved require bid.cash <= @purse(bid.bidder) and bid.bidder != @chain(curio).owner()
   proved require not @is_collected(curio)
   claim @sales == old @sales + [result] and result.buyer == :dealer(bid)

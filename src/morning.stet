@@ -178,7 +178,6 @@ pub fn Morning.close_by_appraisal(edit self, lot: Lot, auction: Auction) -> Outc
 
 // Ends a lot that the player is selling.
 pub fn Morning.close_by_player(edit self, lot: Lot, accepted: Bid?) -> Outcome {
-  require @market.chain(lot.curio).owner() == :you
   proved require @market.chain(lot.curio).owner() == :you and @can_close(lot, accepted)
   claim @outcomes == old @outcomes + [result] and result.lot == lot
   claim if accepted is some(bid) {
@@ -198,8 +197,6 @@ fn Morning.close(edit self, lot: Lot, accepted: Bid?, take appraisal: Appraisal?
 
   seller = @market.chain(lot.curio).owner()
   var sale: Sale? = none
-
-  // allow(slow-guard): The ledger has at most 20 sales to look through.
   if accepted is some(bid) { sale = @market.sell(lot.hour, lot.curio, bid) }
 
   outcome = Outcome { lot, seller, appraisal, sale }
@@ -268,7 +265,8 @@ pub fn Morning.welcome_collectors(edit self) -> List<Sale> {
   Curio.all.map(curio => {
     price = @collector(curio).pays_at_noon(@market.chain(curio).resales())
 
-    // allow(slow-guard): The ledger has at most 20 sales to look through.
+    // allow(slow-guard): This looks through the ledger, which has at most one sale for each lot,
+    // offer and collector.
     @market.sell_to_collector(curio, price)
   })
 }

@@ -9,6 +9,8 @@ const top_share = 70
 // The share that a dealer likes to promise, and how much of its purse it will bid for one curio.
 data Habit { share: Percent, part_of_purse: Percent }
 
+// The player has no habit, and Auction claims that it's never a rival. A table has to cover every
+// dealer, so the player shares the middle row, which no game reads for it.
 table habit(dealer: Dealer) -> Habit {
   :marta        => Habit { share: 10, part_of_purse: 90 }
   :osip or :you => Habit { share: 30, part_of_purse: 70 }

@@ -165,14 +165,13 @@ fn Game.put_to_dealer(edit self, take block: Block, deal: Deal) -> (Answer, Sale
     fail Refusal { message: "{deal.buyer.subject} can only spare {coins(spare)}." }
   }
 
-  @block = none
   (answer, sale) = @morning.propose(block.lot, deal, spare)
   if answer is :agrees(_) {
     block.auction.recount(@morning.market)
+    @block = block
     @on_table = none
   }
 
-  @block = block
   (answer, sale)
 }
 
