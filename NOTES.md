@@ -23,64 +23,54 @@
     other.
 
 ## Other rules
-- Everyone starts with 150 coins and one curio, and knows the collector of a different curio.
-- Each curio is offered once an hour, from 8 to 11, which makes 16 lots.
-- A collector wants one curio, and buys it from whoever has it at noon. The price is 60 to 220, plus
-  20 for each time that it changed hands.
-- Rumours are public and true, and narrow by 40 coins an hour. Who knows whom is secret until noon.
+### Collectors and profit
+- Rumours are public, and narrow by 40 coins an hour. Who knows whom is secret until noon.
 - A dealer who doesn't know the collector guesses afresh each hour, anywhere within the rumour.
-- A bid may have no cash, and its share is 0% to 100%. The bidder needs all of the cash in hand.
-- A line of just one word that begins with a digit is always refused, even after noon.
-- A `+` reads as a space, and a share that's left out is 0%.
 - Profit is counted for each spell of ownership, so buying a curio back cancels no promise.
 - A share that reaches a dealer who sold at a loss first makes up that loss, and the older promise
   takes its cut only of the rest.
-- A computer seller may turn down every bid. Keeping the curio counts as its own bid, and loses ties.
-- A valuation can be seen as soon as its lot closes. It shows the price that the seller expected, but
-  not whether that was knowledge or a guess, though a later rumour may rule a guess out.
-- A computer seller counts only part of the coins that would come at noon: Marta 70%, Osip 80% and
-  Fen 90%. Of bids that it values equally, the earlier wins.
+- Dealers who tie for the fullest purse share the win.
+
+### The player's bids and terms
+- A bid may have no cash, and its share is 0% to 100%. The bidder needs all of the cash in hand.
+- A `+` reads as a space, and a share that's left out is 0%. A line of just one word that begins with a
+  digit is always refused, even after noon.
+- The player's new bid replaces the old one, even if it's lower.
+- A bid that's behind as it's made draws a hint if a try is left, or is told that the purse is too light
+  if no bid could lead. Cuts are rounded down, so a hint may name less cash than the player bid.
+- What `weigh` says that buying would gain is measured against the curio staying where it is until
+  noon, so it leaves out what the player's older promises would have brought anyway.
+- `ask` is refused for terms that break rule 12, and its other refusals come first.
+
+### Computer dealers
+- A dealer values a bid, a deal or keeping a curio as the change in its purse now, plus a part of all
+  that it would keep from that curio at noon, rounded down: Marta 70%, Osip 80% and Fen 90%. It goes
+  by the price that it expects this hour, with no further resale.
+- Of bids that a seller values equally, the earlier wins, and keeping the curio loses ties.
+- `why` shows the price that the seller expected, but not whether that was knowledge or a guess.
 - As buyers, Marta likes to promise 10%, Osip 30% and Fen 50%. They go up to 70% when short of cash.
 - The cash in a dealer's bid is limited to its usual part of its purse as it stands (Marta 90%, Osip
   70% and Fen 50%), or to the cash in its standing bid if that's more. Each lot starts afresh.
-- A dealer with nothing new to offer keeps its bid and its place, and no raise is printed. In place of
-  a counter it says "No. You've had my last word."
-- A counter replaces its dealer's standing bid.
-- The player has three tries on a lot. A new bid replaces the old one, even if it's lower, and rivals
-  may answer each. A bid that's behind as it's made draws a hint if a try is left. A line that's
-  refused costs no try.
-- Cuts are rounded down, so a seller now and then values a little less cash a coin higher, and a
-  hint may name less than the player bid.
-- What `weigh` says that buying would gain is measured against the curio staying where it is until
-  noon, so it leaves out what the player's older promises would have brought anyway. It doesn't count
-  on a rival buying, so passing may bring more.
 - A dealer who's asked for terms agrees if it expects to gain 6 coins, and leaves the lot, with its
-  bid, if it expects to lose more than 20.
-- `ask` is refused for terms with less cash or a smaller share than that dealer's standing bid, and no
-  more of either. The other refusals of `ask` come first.
-- The end of input plays the morning out and prints the report. `quit` leaves without it.
-- Dealers who tie for the fullest purse share the win.
+  bid, if it expects to lose more than 20. Otherwise it counters, which replaces its standing bid.
+- A dealer with no new bid to make keeps its bid and its place, and no raise is printed. In place of a
+  counter it says "No. You've had my last word."
 
 ### Deals in promises
 - A promise has the number of the lot that made it. Its payer is that lot's buyer, and its first
   holder is the seller.
-- A deal is for cash, 0 or more. It isn't a resale, so the collector pays no more.
+- A deal's price is 0 or more. A deal isn't a resale, so the collector pays no more.
 - For a first holder, the price counts like other coins from that spell of ownership. It first makes
   up a loss, and older promises take their cuts in turn.
 - A later holder keeps the cuts whole, and the whole price if it sells, so nothing more reaches the
   older promises, though they stand. A first holder who buys back is a later holder.
 - The player can't buy back a promise that they first held, if that spell of ownership began with a
   promise above 0%, even one that has since ended. Computer dealers have no such bar.
-- A promise that its payer buys ends for good, and is listed no more. `market` leaves out a curio that
-  has no standing promise.
+- A promise that has ended is listed no more. `market` leaves out a curio with no standing promise.
 - What a buyer pays for a promise is no part of any curio's cost, so it lowers no share that it owes.
-- Dealers make no offers. One values the deal, and no deal, as the change in its purse now plus its
-  usual part, rounded down, of all that it would keep from that curio at noon. It goes by the price
-  that it expects this hour, with no further resale.
-- If the deal is worth more, it agrees at the player's price and shows both values. Otherwise it names
-  the best price for the player that it would agree to and the buyer can spare, or says "No deal."
-- The player has three offers an hour, and unused ones lapse. Each answered offer uses one, and none
-  uses a try. A dealer who has walked off a lot still answers.
+- Dealers make no offers, and answer any, even after walking off a lot. One who agrees does so at the
+  player's price, and one with no price to name says "No deal."
+- Each answered offer uses one of the hour's three, and no try. Unused ones lapse. The lot's bids stand.
 - A buyer can spare its purse less the cash in its standing bid. It needs the whole price, even if
   some would come back.
 - The price on the table is the one named in answer to the latest answered offer. It's cleared only
